@@ -1,0 +1,22 @@
+// Why a request was refused. The client gets "ERR" and the case's name.
+import error
+
+pub type Rejection =
+  | unknown_command
+  | bad_name
+  | weak_password
+  | name_taken
+  | full         // The server has no room for more data.
+  | try_later    // Nothing was done, and the same request may work later.
+  | unconfirmed  // Saving failed partway, so the change may or may not have been made.
+
+// What to tell a client whose request failed in the server library.
+pub fn of_failure(failure: error.Error) -> Rejection {
+  if not failure.had_no_effect() {
+    :unconfirmed
+  } else if failure.status == 507 {
+    :full
+  } else {
+    :try_later
+  }
+}

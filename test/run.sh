@@ -1,0 +1,42 @@
+#!/bin/bash
+# Checks, on real sockets and a real disk, that what's confirmed survives a kill, and that SIGTERM
+# stops the server. The test runner sets PROGRAM and PORT.
+set -e
+trap 'kill "$pid" 2> /dev/null || true' EXIT
+
+# Opens a connection as file descriptor $1.
+connect() { eval "exec $1<> /dev/tcp/127.0.0.1/$PORT"; }
+
+start_server() {
+  "$PROGRAM" --listen "127.0.0.1:$PORT" --data data &
+  pid=$!
+  for _ in $(seq 200); do
+    (connect 3) 2> /dev/null && break
+    sleep 0.1
+  done
+}
+
+# Exits with an error unless the next line on descriptor $1 is $2.
+hear() {
+  read -r -t 20 line <&"$1" || line='nothing'
+  [ "$line" = "$2" ] || { echo "expected '$2', but got '$line'"; exit 1; }
+}
+
+# Sends $2 on descriptor $1, and expects the reply $3.
+ask() {
+  printf '%s\n' "$2" >&"$1"
+  hear "$1" "$3"
+}
+
+start_server
+connect 3
+ask 3 'SIGNUP ann correct horse' OK
+
+kill -9 "$pid"
+wait "$pid" 2> /dev/null || true
+start_server
+connect 3
+ask 3 'SIGNUP ann another horse' 'ERR name_taken'
+
+kill "$pid"
+wait "$pid" || { echo "the server didn't exit cleanly on SIGTERM"; exit 1; }
