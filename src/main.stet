@@ -5,6 +5,7 @@ import cli
 import net
 import system
 import tasks
+import server/account
 import server/listener
 import server/saved_state
 import ./state { database }
@@ -31,7 +32,10 @@ fn main() {
   system.private_file_modes()  // so that this machine's other users can't read what it saves
   options = cli.read<Options>("feed")
   folder: Path = options.data?.path() else "data"
-  with saved_state.Store = database.open_in(folder, saved_state.Options {}) {
+  account.reserve_hash_memory()
+  var recent_logins = account.MemoryLoginCache.new()
+  with saved_state.Store = database.open_in(folder, saved_state.Options {}),
+      account.LoginCache = edit recent_logins {
     database.upkeep().run(() => run_listener(options.listen))
   }
 }

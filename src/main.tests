@@ -1,6 +1,6 @@
 // These tests run the real main on a simulated network, disk and clock.
 import tasks
-import server/scenarios { power_loss, start, wait, write_bytes }
+import server/scenarios { power_loss, send_sigterm, start, wait, write_bytes }
 
 with scenarios
 
@@ -19,6 +19,13 @@ fn send(connection: Str, line: Str) -> Text {
 fn receive(connection: Str) -> Text {
   write_bytes(connection, "", 1s).bytes().utf8_lossy().trim_end()
 }
+
+// Signs each name up, on a connection of the same name.
+fn sign_up(names: [Str]) {
+  for name in names { expect send(name, "SIGNUP {name} {password}") == "OK" }
+}
+
+fn log_in(connection: Str, name: Str) { expect send(connection, "LOGIN {name} {password}") == "OK" }
 
 // ## Accounts
 
@@ -52,5 +59,39 @@ test "a client that says nothing, or sends an endless line, is dropped" {
     expect receive("silent") == ""
     wait(30s)
     expect receive("silent") == "BYE idle"
+  })
+}
+
+test "only the right password signs in" {
+  with_server(() => {
+    sign_up(["ann"])
+    expect send("thief", "SIGNUP ann another horse") == "ERR name_taken"
+    expect send("guesser", "LOGIN ann another horse") == "ERR bad_login"
+    expect send("empty", "LOGIN ann") == "ERR bad_login"
+    expect send("stranger", "LOGIN bob {password}") == "ERR bad_login"
+    log_in("phone", "ann")
+    expect send("phone", "PING") == "OK"
+  })
+}
+
+test "a connection that doesn't sign in is closed, and its later lines aren't run" {
+  with_server(() => {
+    reply = write_bytes("stranger", "PING\nSIGNUP ann {password}\n", 10s)
+    expect reply.bytes() == "ERR unknown_command\n"
+    expect reply.is_closed()
+    sign_up(["ann"])
+  })
+}
+
+test "a session outlasts a mistake and a long silence, and ends at QUIT or a shutdown" {
+  with_server(() => {
+    sign_up(["ann", "bob"])
+    expect send("ann", "DANCE") == "ERR unknown_command"
+    wait(1h)
+    reply = write_bytes("ann", "QUIT\nPING\n", 1s)
+    expect reply.bytes() == "OK\n" and reply.is_closed()
+
+    send_sigterm()
+    expect receive("bob") == "BYE shutdown"
   })
 }

@@ -1,17 +1,37 @@
-// Parses the lines that clients send. README.md describes the protocol.
+// The lines that clients send, and the lines that they get. README.md describes the protocol.
 import ./names { Name }
 import ./rejection { Rejection }
 
+// ## From a client
+
 // A connection's first line.
-pub type Greeting = sign_up(name: Name, password: Text)
+pub type Greeting = sign_up(name: Name, password: Text) | log_in(name: Name, password: Text)
+
+// Each of its later lines.
+pub type Request = ping | quit
 
 pub fn parse_greeting(line: [u8]) -> Greeting {
   (verb, arguments) = first_word(line.utf8() else fail Rejection.unknown_command)
   (name, password) = first_word(arguments)
   match verb {
     "SIGNUP" => :sign_up(parse_name(name), password)
+    "LOGIN" => :log_in(parse_name(name), password)
     else => fail Rejection.unknown_command
   }
+}
+
+pub fn parse_request(line: [u8]) -> Request {
+  (verb, arguments) = first_word(line.utf8() else fail Rejection.unknown_command)
+  match verb {
+    "PING" => without_arguments(:ping, arguments)
+    "QUIT" => without_arguments(:quit, arguments)
+    else => fail Rejection.unknown_command
+  }
+}
+
+fn without_arguments(request: Request, arguments: Str) -> Request {
+  if not arguments.is_empty() { fail Rejection.bad_arguments }
+  request
 }
 
 // Returns the text before the first space, and all that follows that space.
@@ -27,3 +47,14 @@ expect parse_greeting("SIGNUP Ann password") fails :bad_name
 expect parse_greeting("SIGNUP {"a".repeat(31)} password") fails :bad_name
 expect parse_greeting("SIGNUP") fails :bad_name
 expect parse_greeting("") fails :unknown_command
+expect parse_request("PING me") fails :bad_arguments
+
+// ## To a client
+
+pub fn ok_line(words: [Text]) -> Text {
+  if words.is_empty() { "OK\n" } else { "OK {words.join(" ")}\n" }
+}
+
+pub fn error_line(reason: Rejection) -> Text { "ERR {reason.name}\n" }
+
+pub fn goodbye_line(reason: Str) -> Text { "BYE {reason}\n" }

@@ -3,9 +3,11 @@ import error
 
 pub type Rejection =
   | unknown_command
+  | bad_arguments
   | bad_name
   | weak_password
   | name_taken
+  | bad_login
   | full         // The server has no room for more data.
   | try_later    // Nothing was done, and the same request may work later.
   | unconfirmed  // Saving failed partway, so the change may or may not have been made.

@@ -1,13 +1,16 @@
 // Works out whose connection this is, from its first line.
+import net
 import server/account
+import server/credentials
 import ./names { Name }
 import ./protocol { Greeting }
 import ./rejection { Rejection }
-import ./state
+import ./state { database }
 
-pub fn identify(greeting: Greeting) -> Name fails Rejection {
+pub fn identify(socket: net.Conn, greeting: Greeting) -> Name fails Rejection {
   match greeting {
     :sign_up(name, password) => sign_up(name, password)
+    :log_in(name, password) => log_in(socket, name, password)
   }
 }
 
@@ -18,4 +21,19 @@ fn sign_up(name: Name, password: Str) -> Name {
 
   state.change((draft, _) => draft.add_account(name, hash))
   name
+}
+
+fn log_in(socket: net.Conn, name: Name, password: Str) -> Name {
+  match account.authenticate_conn(socket, credentials.wrap_password(name, password), find_user) {
+    :known(_) => name
+    :unknown | :bad | :expired | :bad_with_reason(_) => fail Rejection.bad_login
+    :down | :failed(_) => fail Rejection.try_later
+  }
+}
+
+// Returns the account's id, its password's hash and its role, which is the same for everyone.
+fn find_user(given: Str) -> (Text, Text, Int)? {
+  name = try Name.of(given)
+  hash = try database.state().password_hash(name)
+  (name, hash, 0)
 }

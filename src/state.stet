@@ -37,3 +37,5 @@ pub fn State.add_account(edit self, name: Name, password_hash: Str) {
   if @accounts.has(name) { fail Rejection.name_taken }
   @accounts.insert(name, Account { password_hash })
 }
+
+pub fn State.password_hash(self, name: Name) -> Text? { @accounts.get(name)?.password_hash }

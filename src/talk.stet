@@ -15,11 +15,27 @@ pub const options: listener.Options = listener.Options {
 pub fn handle_connection(edit connection: listener.Connection) {
   connection.mark_idle()  // A shutdown doesn't wait for a connection that is between requests.
   line = connection.read_line(max_line_size)
-  _ = sign_in.identify(protocol.parse_greeting(line)) catch reason {
-    return connection.send("ERR {reason.name}\n")
+  _ = sign_in.identify(connection.socket, protocol.parse_greeting(line)) catch reason {
+    return connection.send(protocol.error_line(reason))
   }
 
-  connection.send("OK\n")
+  connection.send(protocol.ok_line([]))
+  run_session(edit connection)
+}
+
+fn run_session(edit connection: listener.Connection) {
+  connection.idle_timeout = forever  // A reader may only listen. TCP keepalive drops a dead one.
+  loop {
+    connection.mark_idle()
+    line = connection.read_line(max_line_size)
+    request = protocol.parse_request(line) catch reason {
+      connection.send(protocol.error_line(reason))
+      continue
+    }
+
+    connection.send(protocol.ok_line([]))
+    if request is :quit { return }
+  }
 }
 
 // The listener calls this whenever a connection ends, unless handle_connection returned normally.
@@ -32,5 +48,5 @@ pub fn send_goodbye(socket: net.Conn, reason: listener.EndReason) {
     :stopped(_) | :closed | :aborted => return
   }
 
-  _ = Net.write(socket, "BYE {word}\n")
+  _ = Net.write(socket, protocol.goodbye_line(word))
 }

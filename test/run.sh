@@ -36,7 +36,7 @@ kill -9 "$pid"
 wait "$pid" 2> /dev/null || true
 start_server
 connect 3
-ask 3 'SIGNUP ann another horse' 'ERR name_taken'
+ask 3 'LOGIN ann correct horse' OK
 
 kill "$pid"
 wait "$pid" || { echo "the server didn't exit cleanly on SIGTERM"; exit 1; }
