@@ -27,6 +27,11 @@ fn sign_up(names: [Str]) {
 
 fn log_in(connection: Str, name: Str) { expect send(connection, "LOGIN {name} {password}") == "OK" }
 
+// Sends each line on the named connection, and expects a bare OK.
+fn confirm(connection: Str, lines: [Str]) {
+  for line in lines { expect send(connection, line) == "OK" }
+}
+
 // ## Accounts
 
 test "a name can be taken only once, even after a power failure" {
@@ -93,5 +98,30 @@ test "a session outlasts a mistake and a long silence, and ends at QUIT or a shu
 
     send_sigterm()
     expect receive("bob") == "BYE shutdown"
+  })
+}
+
+// ## Following
+
+test "a follow is listed at both ends until it's undone, and can be repeated" {
+  with_server(() => {
+    sign_up(["ann", "anna", "bob"])
+    confirm("ann", ["FOLLOW bob", "FOLLOW anna", "FOLLOW bob"])
+    confirm("anna", ["FOLLOW bob"])
+    expect send("ann", "FOLLOWING") == "OK anna bob"
+    expect send("bob", "FOLLOWERS") == "OK ann anna"
+    expect send("bob", "FOLLOWING") == "OK"
+
+    confirm("ann", ["UNFOLLOW bob", "UNFOLLOW bob"])
+    expect send("bob", "FOLLOWERS") == "OK anna"
+  })
+}
+
+test "only another account that exists can be followed" {
+  with_server(() => {
+    sign_up(["ann"])
+    expect send("ann", "FOLLOW ann") == "ERR yourself"
+    expect send("ann", "FOLLOW bob") == "ERR no_such_user"
+    expect send("ann", "FOLLOW bob cat") == "ERR bad_name"
   })
 }

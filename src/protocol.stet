@@ -8,7 +8,12 @@ import ./rejection { Rejection }
 pub type Greeting = sign_up(name: Name, password: Text) | log_in(name: Name, password: Text)
 
 // Each of its later lines.
-pub type Request = ping | quit
+pub type Request = ping | quit | query(Query) | command(Command)
+
+pub type Query = following | followers
+
+pub type Command = relate(relation: Relation, other: Name)
+pub type Relation = follow | unfollow
 
 pub fn parse_greeting(line: [u8]) -> Greeting {
   (verb, arguments) = first_word(line.utf8() else fail Rejection.unknown_command)
@@ -25,6 +30,10 @@ pub fn parse_request(line: [u8]) -> Request {
   match verb {
     "PING" => without_arguments(:ping, arguments)
     "QUIT" => without_arguments(:quit, arguments)
+    "FOLLOWING" => without_arguments(:query(:following), arguments)
+    "FOLLOWERS" => without_arguments(:query(:followers), arguments)
+    "FOLLOW" => :command(:relate(:follow, parse_name(arguments)))
+    "UNFOLLOW" => :command(:relate(:unfollow, parse_name(arguments)))
     else => fail Rejection.unknown_command
   }
 }

@@ -8,6 +8,9 @@ pub type Rejection =
   | weak_password
   | name_taken
   | bad_login
+  | no_such_user
+  | yourself
+  | over_quota   // The account has as many of these as it may.
   | full         // The server has no room for more data.
   | try_later    // Nothing was done, and the same request may work later.
   | unconfirmed  // Saving failed partway, so the change may or may not have been made.

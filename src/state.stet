@@ -3,6 +3,7 @@ import error
 import server/rules
 import server/saved_state
 import server/store
+import ./graph { Graph }
 import ./names { Name }
 import ./rejection { Rejection }
 
@@ -10,7 +11,10 @@ const max_accounts = 100_000
 
 data Account { password_hash: Text }
 
-pub type State { accounts: store.Table<Name, Account> = store.Table(max_rows: max_accounts) }
+pub type State {
+  accounts: store.Table<Name, Account> = store.Table(max_rows: max_accounts),
+  pub graph: Graph = Graph(),
+}
 
 pub State is store.Tables
 
@@ -37,5 +41,7 @@ pub fn State.add_account(edit self, name: Name, password_hash: Str) {
   if @accounts.has(name) { fail Rejection.name_taken }
   @accounts.insert(name, Account { password_hash })
 }
+
+pub fn State.has_account(self, name: Name) -> Bool { @accounts.has(name) }
 
 pub fn State.password_hash(self, name: Name) -> Text? { @accounts.get(name)?.password_hash }

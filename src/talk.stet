@@ -1,8 +1,11 @@
 // Handles one connection. A change gets its reply only once it's on disk.
 import net
 import server/listener
-import ./protocol
+import ./commands
+import ./names { Name }
+import ./protocol { Request }
 import ./sign_in
+import ./state { database }
 
 const max_line_size = 4_096
 
@@ -15,15 +18,15 @@ pub const options: listener.Options = listener.Options {
 pub fn handle_connection(edit connection: listener.Connection) {
   connection.mark_idle()  // A shutdown doesn't wait for a connection that is between requests.
   line = connection.read_line(max_line_size)
-  _ = sign_in.identify(connection.socket, protocol.parse_greeting(line)) catch reason {
+  user = sign_in.identify(connection.socket, protocol.parse_greeting(line)) catch reason {
     return connection.send(protocol.error_line(reason))
   }
 
   connection.send(protocol.ok_line([]))
-  run_session(edit connection)
+  run_session(edit connection, user)
 }
 
-fn run_session(edit connection: listener.Connection) {
+fn run_session(edit connection: listener.Connection, user: Name) {
   connection.idle_timeout = forever  // A reader may only listen. TCP keepalive drops a dead one.
   loop {
     connection.mark_idle()
@@ -33,8 +36,22 @@ fn run_session(edit connection: listener.Connection) {
       continue
     }
 
-    connection.send(protocol.ok_line([]))
+    connection.send(respond(user, request))
     if request is :quit { return }
+  }
+}
+
+fn respond(user: Name, request: Request) -> Text {
+  match request {
+    :ping | :quit => protocol.ok_line([])
+    :query(query) => protocol.ok_line(commands.answer(database.state(), user, query))
+    :command(command) => {
+      words = state.change((draft, _) => commands.run(edit draft, user, command)) catch reason {
+        return protocol.error_line(reason)
+      }
+
+      protocol.ok_line(words)
+    }
   }
 }
 

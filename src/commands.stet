@@ -1,0 +1,34 @@
+// Carries out a signed-in user's requests. Nothing here waits. A command edits a draft of the
+// State, which is discarded if the command is refused.
+import ./names { Name }
+import ./protocol { Command, Query, Relation }
+import ./rejection { Rejection }
+import ./state { State }
+
+// Returns the words that follow OK in the reply.
+pub fn answer(state: State, user: Name, query: Query) -> List<Text> {
+  names = match query {
+    :following => state.graph.following(user)
+    :followers => state.graph.followers(user)
+  }
+
+  names.map(name => "{name}")
+}
+
+// Returns the words that follow OK in the reply.
+pub fn run(edit state: State, user: Name, command: Command) -> List<Text> {
+  match command {
+    :relate(relation, other) => relate(edit state, user, relation, other)
+  }
+
+  []
+}
+
+fn relate(edit state: State, user: Name, relation: Relation, other: Name) {
+  if other == user { fail Rejection.yourself }
+  if not state.has_account(other) { fail Rejection.no_such_user }
+  match relation {
+    :follow => state.graph.follow(user, other)
+    :unfollow => state.graph.unfollow(user, other)
+  }
+}
