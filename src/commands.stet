@@ -1,6 +1,7 @@
 // Carries out a signed-in user's requests. Nothing here waits. A command edits a draft of the
 // State, which is discarded if the command is refused.
 import ./names { Name }
+import ./posts { Post }
 import ./protocol { Command, Query, Relation }
 import ./rejection { Rejection }
 import ./state { State }
@@ -19,6 +20,7 @@ pub fn answer(state: State, user: Name, query: Query) -> List<Text> {
 pub fn run(edit state: State, user: Name, command: Command) -> List<Text> {
   match command {
     :relate(relation, other) => relate(edit state, user, relation, other)
+    :publish(body) => return ["{state.publish(Post { author: user, body })}"]
   }
 
   []

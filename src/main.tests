@@ -1,6 +1,6 @@
 // These tests run the real main on a simulated network, disk and clock.
 import tasks
-import server/scenarios { power_loss, send_sigterm, start, wait, write_bytes }
+import server/scenarios { power_loss, send_sigterm, set_disk_fault, start, wait, write_bytes }
 
 with scenarios
 
@@ -30,6 +30,11 @@ fn log_in(connection: Str, name: Str) { expect send(connection, "LOGIN {name} {p
 // Sends each line on the named connection, and expects a bare OK.
 fn confirm(connection: Str, lines: [Str]) {
   for line in lines { expect send(connection, line) == "OK" }
+}
+
+// Sends a line that publishes a post, and expects the post to get this id.
+fn publish(connection: Str, line: Str, id: Int) {
+  expect send(connection, line).lines()[0] == "OK {id}"
 }
 
 // ## Accounts
@@ -123,5 +128,67 @@ test "only another account that exists can be followed" {
     expect send("ann", "FOLLOW ann") == "ERR yourself"
     expect send("ann", "FOLLOW bob") == "ERR no_such_user"
     expect send("ann", "FOLLOW bob cat") == "ERR bad_name"
+  })
+}
+
+// ## Posts
+
+test "a post goes to its author's sessions and followers, and to nobody else" {
+  with_server(() => {
+    sign_up(["ann", "bob", "cat"])
+    log_in("phone", "ann")
+    confirm("bob", ["FOLLOW ann"])
+    confirm("ann", ["FOLLOW cat"])
+
+    expect send("ann", "POST hello, world") == "OK 1\nPOST 1 ann :hello, world"
+    expect receive("phone") == "POST 1 ann :hello, world"
+    expect receive("bob") == "POST 1 ann :hello, world"
+    expect receive("cat") == ""
+  })
+}
+
+test "a feed has nothing from before the session or the follow, or after the unfollow" {
+  with_server(() => {
+    sign_up(["ann", "bob"])
+    publish("ann", "POST before the follow", 1)
+    confirm("bob", ["FOLLOW ann"])
+    publish("ann", "POST while following", 2)
+    log_in("phone", "bob")
+    expect send("bob", "UNFOLLOW ann") == "POST 2 ann :while following\nOK"
+    publish("ann", "POST after the unfollow", 3)
+    expect receive("bob") == "" and receive("phone") == ""
+  })
+}
+
+test "a post isn't pushed until it's on disk, or at all if it can't be saved" {
+  with_server(() => {
+    sign_up(["ann", "bob"])
+    confirm("bob", ["FOLLOW ann"])
+    set_disk_fault(:slow(5s))
+    expect write_bytes("ann", "POST slow\n", 1s).bytes().is_empty()
+    expect receive("bob") == ""
+    wait(20s)
+    expect receive("bob") == "POST 1 ann :slow"
+    expect receive("ann") == "OK 1\nPOST 1 ann :slow"
+
+    set_disk_fault(:full)
+    expect send("ann", "POST lost") == "ERR full"
+    expect receive("bob") == ""
+  })
+}
+
+test "posts that are made at once reach every reader in the same order" {
+  with_server(() => {
+    sign_up(["ann", "bob", "cat"])
+    for reader in ["bob", "cat"] { confirm(reader, ["FOLLOW ann"]) }
+    log_in("phone", "ann")
+    _ = simulate(
+      only: [],
+      () => tasks.map(["ann", "phone"], device => send(device, "POST {device}")),
+    )
+
+    lines = receive("bob")
+    expect lines is "POST 1 ann :ann\nPOST 2 ann :phone" | "POST 1 ann :phone\nPOST 2 ann :ann"
+    expect receive("cat") == lines
   })
 }

@@ -1,5 +1,7 @@
 // The lines that clients send, and the lines that they get. README.md describes the protocol.
+import ./feed { Notice }
 import ./names { Name }
+import ./posts { Body }
 import ./rejection { Rejection }
 
 // ## From a client
@@ -12,7 +14,7 @@ pub type Request = ping | quit | query(Query) | command(Command)
 
 pub type Query = following | followers
 
-pub type Command = relate(relation: Relation, other: Name)
+pub type Command = relate(relation: Relation, other: Name) | publish(body: Body)
 pub type Relation = follow | unfollow
 
 pub fn parse_greeting(line: [u8]) -> Greeting {
@@ -34,6 +36,7 @@ pub fn parse_request(line: [u8]) -> Request {
     "FOLLOWERS" => without_arguments(:query(:followers), arguments)
     "FOLLOW" => :command(:relate(:follow, parse_name(arguments)))
     "UNFOLLOW" => :command(:relate(:unfollow, parse_name(arguments)))
+    "POST" => :command(:publish(parse_body(arguments)))
     else => fail Rejection.unknown_command
   }
 }
@@ -50,6 +53,7 @@ fn first_word(text: Str) -> (Str, Str) {
 }
 
 fn parse_name(word: Str) -> Name { Name.of(word) else fail Rejection.bad_name }
+fn parse_body(text: Str) -> Body { Body.of(text) else fail Rejection.bad_text }
 
 expect parse_greeting("SIGNUP ann two words") == :sign_up("ann", "two words")
 expect parse_greeting("SIGNUP Ann password") fails :bad_name
@@ -57,6 +61,11 @@ expect parse_greeting("SIGNUP {"a".repeat(31)} password") fails :bad_name
 expect parse_greeting("SIGNUP") fails :bad_name
 expect parse_greeting("") fails :unknown_command
 expect parse_request("PING me") fails :bad_arguments
+expect parse_request("POST  café: 👩‍👧") == :command(:publish(" café: 👩‍👧"))
+expect parse_request("POST {"x".repeat(2_000)}") is :command(_)
+expect parse_request("POST {"x".repeat(2_001)}") fails :bad_text
+expect parse_request("POST  ") fails :bad_text
+expect parse_request("POST hi\rPOST 9 ann :forged") fails :bad_text
 
 // ## To a client
 
@@ -67,3 +76,9 @@ pub fn ok_line(words: [Text]) -> Text {
 pub fn error_line(reason: Rejection) -> Text { "ERR {reason.name}\n" }
 
 pub fn goodbye_line(reason: Str) -> Text { "BYE {reason}\n" }
+
+pub fn notice_line(notice: Notice) -> Text {
+  match notice {
+    :post(id, post) => "POST {id} {post.author} :{post.body}\n"
+  }
+}

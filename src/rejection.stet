@@ -5,6 +5,7 @@ pub type Rejection =
   | unknown_command
   | bad_arguments
   | bad_name
+  | bad_text
   | weak_password
   | name_taken
   | bad_login

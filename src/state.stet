@@ -3,8 +3,10 @@ import error
 import server/rules
 import server/saved_state
 import server/store
+import ./events { EventLog }
 import ./graph { Graph }
 import ./names { Name }
+import ./posts { Post, PostId }
 import ./rejection { Rejection }
 
 const max_accounts = 100_000
@@ -14,9 +16,14 @@ data Account { password_hash: Text }
 pub type State {
   accounts: store.Table<Name, Account> = store.Table(max_rows: max_accounts),
   pub graph: Graph = Graph(),
+  posts: store.Table<PostId, Post> = store.Table(),
+  last_post_number: Int = 0,
+  pub readonly events: EventLog = EventLog(),
 }
 
 pub State is store.Tables
+
+pub fn State.new() -> State { State {} }
 
 pub const database = saved_state.Database<State>.new()
 
@@ -37,6 +44,8 @@ pub fn change<T: Copy + Owned>(apply: saved_state.Edit<State, T, Rejection>) -> 
   }
 }
 
+// ## Accounts
+
 pub fn State.add_account(edit self, name: Name, password_hash: Str) {
   if @accounts.has(name) { fail Rejection.name_taken }
   @accounts.insert(name, Account { password_hash })
@@ -45,3 +54,15 @@ pub fn State.add_account(edit self, name: Name, password_hash: Str) {
 pub fn State.has_account(self, name: Name) -> Bool { @accounts.has(name) }
 
 pub fn State.password_hash(self, name: Name) -> Text? { @accounts.get(name)?.password_hash }
+
+// ## Posts
+
+pub fn State.post(self, id: PostId) -> Post? { @posts.get(id) }
+
+pub fn State.publish(edit self, take post: Post) -> PostId {
+  @last_post_number += 1
+  id = PostId(@last_post_number)
+  @posts.insert(id, post)
+  @events.add(:published(id))
+  id
+}

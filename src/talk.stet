@@ -2,12 +2,14 @@
 import net
 import server/listener
 import ./commands
+import ./feed { Feed, FeedEnd }
 import ./names { Name }
 import ./protocol { Request }
 import ./sign_in
-import ./state { database }
+import ./state { database, State }
 
 const max_line_size = 4_096
+const batch_size = 16 << 10  // About the most that a session holds for a reader who has stalled.
 
 pub const options: listener.Options = listener.Options {
   idle_timeout: 30s,
@@ -22,23 +24,57 @@ pub fn handle_connection(edit connection: listener.Connection) {
     return connection.send(protocol.error_line(reason))
   }
 
+  // The feed starts first, so that the client gets all that happens after its OK.
+  var feed = Feed(user, database.state())
   connection.send(protocol.ok_line([]))
-  run_session(edit connection, user)
+  run_session(edit connection, edit feed) catch FeedEnd(reason) {
+    connection.send(protocol.goodbye_line(reason.name))
+  }
 }
 
-fn run_session(edit connection: listener.Connection, user: Name) {
+fn run_session(edit connection: listener.Connection, edit feed: Feed) {
   connection.idle_timeout = forever  // A reader may only listen. TCP keepalive drops a dead one.
   loop {
-    connection.mark_idle()
-    line = connection.read_line(max_line_size)
+    catch_up(edit connection, edit feed)
+    line = read_line_or_news(edit connection, feed.position) else continue
+
+    // A reply comes after the pushes for all that happened before its request.
+    catch_up(edit connection, edit feed)
     request = protocol.parse_request(line) catch reason {
       connection.send(protocol.error_line(reason))
       continue
     }
 
-    connection.send(respond(user, request))
+    connection.send(respond(feed.reader, request))
     if request is :quit { return }
   }
+}
+
+// Returns the client's next line, or none if the event at `position` happens first.
+fn read_line_or_news(edit connection: listener.Connection, position: Int) -> List<u8>? {
+  news = database.watch(current => current.events.end > position) catch failure {
+    Log.line("can't watch for events: {failure}")
+    fail listener.EndReason.aborted
+  }
+
+  connection.mark_idle()
+  connection.read_line_or(max_line_size, news.key, () => news.is_due())
+}
+
+// Pushes all that has happened so far. It leaves what happens meanwhile for the next call, so that
+// a busy site can't keep a client's requests from being read.
+fn catch_up(edit connection: listener.Connection, edit feed: Feed) {
+  end = database.state().events.end
+  while feed.position < end { connection.send(next_batch(edit feed, database.state())) }
+}
+
+fn next_batch(edit feed: Feed, current: State) -> Text {
+  var lines = ""
+  while feed.position < current.events.end and lines.size < batch_size {
+    for notice in feed.advance(current) { lines.add(protocol.notice_line(notice)) }
+  }
+
+  lines
 }
 
 fn respond(user: Name, request: Request) -> Text {

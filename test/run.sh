@@ -31,12 +31,21 @@ ask() {
 start_server
 connect 3
 ask 3 'SIGNUP ann correct horse' OK
+connect 4
+ask 4 'SIGNUP bob battery staple' OK
+ask 4 'FOLLOW ann' OK
+ask 3 'POST before' 'OK 1'
+hear 4 'POST 1 ann :before'
 
 kill -9 "$pid"
 wait "$pid" 2> /dev/null || true
 start_server
 connect 3
 ask 3 'LOGIN ann correct horse' OK
+connect 4
+ask 4 'LOGIN bob battery staple' OK
+ask 3 'POST after' 'OK 2'
+hear 4 'POST 2 ann :after'
 
 kill "$pid"
 wait "$pid" || { echo "the server didn't exit cleanly on SIGTERM"; exit 1; }

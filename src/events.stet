@@ -1,0 +1,28 @@
+// What has lately happened to posts, in order. An event is added in the change that causes it, so
+// no reader hears of something that isn't on disk, and none misses something that is.
+import server/store
+import ./posts { PostId }
+
+// How far a session may fall behind the whole site.
+pub const max_backlog = 20_000
+
+pub type Event = published(id: PostId)
+
+// The events aren't saved, since no session outlives the process.
+pub type EventLog {
+  recent: store.Table<Int, Event, store.Unsaved> = store.Table(),
+  pub readonly end: Int = 0,  // The position of the next event.
+}
+
+pub EventLog is store.Tables
+
+pub fn EventLog.new() -> EventLog { EventLog {} }
+
+pub fn EventLog.add(edit self, take event: Event) {
+  @recent.remove(@end - max_backlog)
+  @recent.put(@end, event)
+  @end += 1
+}
+
+// Returns none if the event has been forgotten, or hasn't happened yet.
+pub fn EventLog.at(self, position: Int) -> Event? { @recent.get(position) }
