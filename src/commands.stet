@@ -21,6 +21,7 @@ pub fn run(edit state: State, user: Name, command: Command) -> List<Text> {
   match command {
     :relate(relation, other) => relate(edit state, user, relation, other)
     :publish(body) => return ["{state.publish(Post { author: user, body })}"]
+    :delete(id) => state.delete(user, id)
   }
 
   []

@@ -6,7 +6,7 @@ import ./posts { PostId }
 // How far a session may fall behind the whole site.
 pub const max_backlog = 20_000
 
-pub type Event = published(id: PostId)
+pub type Event = published(id: PostId) | deleted(id: PostId)
 
 // The events aren't saved, since no session outlives the process.
 pub type EventLog {

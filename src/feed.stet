@@ -6,15 +6,21 @@ import ./names { Name }
 import ./posts { Post, PostId }
 import ./state { State }
 
+// A session has to remember each post that it was sent, so it ends after this many.
+const max_received = 100_000
+
 // Something to push to the reader.
-pub type Notice = post(id: PostId, post: Post)
+pub type Notice = post(id: PostId, post: Post) | withdrawal(id: PostId)
 
 // Why a feed can't go on. The client gets "BYE" and the case's name.
-pub type FeedEnd = too_slow
+pub type FeedEnd = too_slow | session_full
+
+type Standing = shown | withdrawn
 
 pub type Feed {
   pub readonly reader: Name,
   pub readonly position: Int,  // The next event to look at.
+  received: Map<PostId, Standing> = Map(),
 }
 
 // A feed starts from now.
@@ -25,11 +31,26 @@ pub fn Feed.advance(edit self, state: State) -> List<Notice> fails FeedEnd {
   require @position < state.events.end
 
   event = state.events.at(@position) else fail FeedEnd.too_slow
+  if @received.size >= max_received { fail FeedEnd.session_full }
   @position += 1
   match event {
     :published(id) => {
-      post = state.post(id) else return []
-      if audience.is_addressed_to(state.graph, @reader, post) { [:post(id, post)] } else { [] }
+      post = state.post(id) else return []  // It was deleted before this reader got to it.
+      if audience.is_addressed_to(state.graph, @reader, post) { @show(id, post) } else { [] }
     }
+    :deleted(id) => @withdraw(id)
   }
+}
+
+fn Feed.show(edit self, id: PostId, post: Post) -> List<Notice> {
+  if @received.has(id) { return [] }
+  @received[id] = :shown
+  [:post(id, post)]
+}
+
+// This goes by what the reader was sent, whoever they follow now.
+fn Feed.withdraw(edit self, id: PostId) -> List<Notice> {
+  if @received.get(id) is not some(:shown) { return [] }
+  @received[id] = :withdrawn
+  [:withdrawal(id)]
 }

@@ -10,3 +10,18 @@ test "a feed ends if it falls further behind than the log goes" {
   expect feed.advance(state).is_empty()
   expect slower.advance(state) fails :too_slow
 }
+
+test "a post that's deleted before a slow reader gets to it is neither shown nor withdrawn" {
+  var state = State.new(), feed = Feed("ann", state)
+  state.delete("ann", state.publish(Post { author: "ann", body: "oops" }))
+  expect feed.advance(state).is_empty() and feed.advance(state).is_empty()
+}
+
+test "a feed ends once it has as many posts as it can remember" {
+  var state = State.new(), feed = Feed("ann", state)
+  for n in 1..max_received { feed.received[PostId(-n)] = :shown }
+  for _ in 0..2 { _ = state.publish(Post { author: "ann", body: "hello" }) }
+
+  expect feed.advance(state).size == 1
+  expect feed.advance(state) fails :session_full
+}

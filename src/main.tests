@@ -192,3 +192,49 @@ test "posts that are made at once reach every reader in the same order" {
     expect receive("cat") == lines
   })
 }
+
+// ## Deleting
+
+test "a withdrawal goes to just the sessions that were shown the post" {
+  with_server(() => {
+    sign_up(["ann", "left", "late", "stranger"])
+    confirm("left", ["FOLLOW ann"])
+    publish("ann", "POST oops", 1)
+    expect send("left", "UNFOLLOW ann") == "POST 1 ann :oops\nOK"
+    confirm("late", ["FOLLOW ann"])
+    log_in("phone", "ann")
+
+    expect send("ann", "DELETE 1") == "OK\nWITHDRAW 1"
+    expect receive("left") == "WITHDRAW 1"
+    for reader in ["late", "stranger", "phone"] { expect receive(reader) == "" }
+  })
+}
+
+test "only its author can delete a post, and its id isn't used again" {
+  with_server(() => {
+    sign_up(["ann", "bob"])
+    publish("ann", "POST mine", 1)
+    expect send("bob", "DELETE 1") == "ERR no_such_post"
+    expect send("ann", "DELETE 1") == "OK\nWITHDRAW 1"
+
+    power_loss()
+    start([])
+    log_in("phone", "ann")
+    expect send("phone", "DELETE 1") == "ERR no_such_post"
+    publish("phone", "POST next", 2)
+  })
+}
+
+test "a post that two sessions delete at once is withdrawn once" {
+  with_server(() => {
+    sign_up(["ann", "bob"])
+    confirm("bob", ["FOLLOW ann"])
+    publish("ann", "POST oops", 1)
+    devices = ["phone", "tablet"]
+    for device in devices { log_in(device, "ann") }
+
+    replies = simulate(only: [], () => tasks.map(devices, device => send(device, "DELETE 1")))
+    expect replies.sorted() == ["ERR no_such_post", "OK"]
+    expect receive("bob") == "POST 1 ann :oops\nWITHDRAW 1"
+  })
+}

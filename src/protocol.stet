@@ -1,7 +1,7 @@
 // The lines that clients send, and the lines that they get. README.md describes the protocol.
 import ./feed { Notice }
 import ./names { Name }
-import ./posts { Body }
+import ./posts { Body, PostId }
 import ./rejection { Rejection }
 
 // ## From a client
@@ -14,7 +14,11 @@ pub type Request = ping | quit | query(Query) | command(Command)
 
 pub type Query = following | followers
 
-pub type Command = relate(relation: Relation, other: Name) | publish(body: Body)
+pub type Command =
+  | relate(relation: Relation, other: Name)
+  | publish(body: Body)
+  | delete(id: PostId)
+
 pub type Relation = follow | unfollow
 
 pub fn parse_greeting(line: [u8]) -> Greeting {
@@ -37,6 +41,7 @@ pub fn parse_request(line: [u8]) -> Request {
     "FOLLOW" => :command(:relate(:follow, parse_name(arguments)))
     "UNFOLLOW" => :command(:relate(:unfollow, parse_name(arguments)))
     "POST" => :command(:publish(parse_body(arguments)))
+    "DELETE" => :command(:delete(parse_id(arguments)))
     else => fail Rejection.unknown_command
   }
 }
@@ -53,6 +58,7 @@ fn first_word(text: Str) -> (Str, Str) {
 }
 
 fn parse_name(word: Str) -> Name { Name.of(word) else fail Rejection.bad_name }
+fn parse_id(word: Str) -> PostId { PostId(word.parse_digits(10) else fail Rejection.bad_id) }
 fn parse_body(text: Str) -> Body { Body.of(text) else fail Rejection.bad_text }
 
 expect parse_greeting("SIGNUP ann two words") == :sign_up("ann", "two words")
@@ -61,6 +67,8 @@ expect parse_greeting("SIGNUP {"a".repeat(31)} password") fails :bad_name
 expect parse_greeting("SIGNUP") fails :bad_name
 expect parse_greeting("") fails :unknown_command
 expect parse_request("PING me") fails :bad_arguments
+expect parse_request("DELETE -1") fails :bad_id
+expect parse_request("DELETE 99999999999999999999") fails :bad_id
 expect parse_request("POST  café: 👩‍👧") == :command(:publish(" café: 👩‍👧"))
 expect parse_request("POST {"x".repeat(2_000)}") is :command(_)
 expect parse_request("POST {"x".repeat(2_001)}") fails :bad_text
@@ -80,5 +88,6 @@ pub fn goodbye_line(reason: Str) -> Text { "BYE {reason}\n" }
 pub fn notice_line(notice: Notice) -> Text {
   match notice {
     :post(id, post) => "POST {id} {post.author} :{post.body}\n"
+    :withdrawal(id) => "WITHDRAW {id}\n"
   }
 }

@@ -5,11 +5,13 @@ pub type Rejection =
   | unknown_command
   | bad_arguments
   | bad_name
+  | bad_id
   | bad_text
   | weak_password
   | name_taken
   | bad_login
   | no_such_user
+  | no_such_post
   | yourself
   | over_quota   // The account has as many of these as it may.
   | full         // The server has no room for more data.

@@ -32,6 +32,13 @@ pub State is saved_state.Stored {
   fn rules(before: State, after: State, edit tx: saved_state.Tx) {
     accounts_are_fixed = after.accounts.all_old_rows(before.accounts, _ => false)
     tx.guard_rule("an account is never replaced or removed", accounts_are_fixed)
+
+    // A feed remembers posts by their ids.
+    posts_are_fixed = after.posts.all_changes(
+      before.posts,
+      (id, _, new_post) => new_post is none or Int(id) > before.last_post_number,
+    )
+    tx.guard_rule("a post is never edited or brought back", posts_are_fixed)
   }
 }
 
@@ -65,4 +72,12 @@ pub fn State.publish(edit self, take post: Post) -> PostId {
   @posts.insert(id, post)
   @events.add(:published(id))
   id
+}
+
+// Someone else's post is refused just as a missing one is, which gives nothing away about it.
+pub fn State.delete(edit self, user: Name, id: PostId) {
+  post = @posts.get(id) else fail Rejection.no_such_post
+  if post.author != user { fail Rejection.no_such_post }
+  @posts.remove(id)
+  @events.add(:deleted(id))
 }

@@ -65,16 +65,21 @@ fn read_line_or_news(edit connection: listener.Connection, position: Int) -> Lis
 // a busy site can't keep a client's requests from being read.
 fn catch_up(edit connection: listener.Connection, edit feed: Feed) {
   end = database.state().events.end
-  while feed.position < end { connection.send(next_batch(edit feed, database.state())) }
+  while feed.position < end {
+    var lines = ""
+    fill_batch(edit lines, edit feed, database.state()) catch reason {
+      connection.send(lines)  // These may include withdrawals.
+      fail reason
+    }
+
+    connection.send(lines)
+  }
 }
 
-fn next_batch(edit feed: Feed, current: State) -> Text {
-  var lines = ""
+fn fill_batch(edit lines: Text, edit feed: Feed, current: State) {
   while feed.position < current.events.end and lines.size < batch_size {
     for notice in feed.advance(current) { lines.add(protocol.notice_line(notice)) }
   }
-
-  lines
 }
 
 fn respond(user: Name, request: Request) -> Text {
