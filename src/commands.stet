@@ -11,6 +11,7 @@ pub fn answer(state: State, user: Name, query: Query) -> List<Text> {
   names = match query {
     :following => state.graph.following(user)
     :followers => state.graph.followers(user)
+    :blocks => state.graph.blocked_by(user)
   }
 
   names.map(name => "{name}")
@@ -33,5 +34,7 @@ fn relate(edit state: State, user: Name, relation: Relation, other: Name) {
   match relation {
     :follow => state.graph.follow(user, other)
     :unfollow => state.graph.unfollow(user, other)
+    :block => state.graph.block(user, other)
+    :unblock => state.graph.unblock(user, other)
   }
 }

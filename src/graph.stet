@@ -1,9 +1,10 @@
-// Who follows whom. Other modules can change that only through the methods here.
+// Who follows and blocks whom. Other modules can change that only through the methods here.
 import server/store
 import ./names { Name }
 import ./rejection { Rejection }
 
 const max_following = 10_000
+const max_blocks = 10_000
 
 // A follower, and the author whom they follow.
 type FollowKey = (Name, Name)
@@ -14,8 +15,13 @@ FollowIndexes is store.Indexes<FollowKey, Follow> {
   fn add_keys(edit self, key: FollowKey, _follow: Follow) { @author.add(key.1) }
 }
 
+// Who made the block, and whom it's against.
+type BlockKey = (Name, Name)
+data Block {}
+
 pub type Graph {
   follows: store.Table<FollowKey, Follow, store.InMemory, FollowIndexes> = store.Table(),
+  blocks: store.Table<BlockKey, Block> = store.Table(),
 }
 
 pub Graph is store.Tables
@@ -38,6 +44,7 @@ pub fn Graph.followers(self, author: Name) -> List<Name> {
 }
 
 pub fn Graph.follow(edit self, follower: Name, author: Name) {
+  if @is_blocked(follower, author) { fail Rejection.blocked }
   if @is_following(follower, author) { return }
   if @follows.count_under(follower) >= max_following { fail Rejection.over_quota }
   @follows.insert((follower, author), Follow {})
@@ -46,3 +53,25 @@ pub fn Graph.follow(edit self, follower: Name, author: Name) {
 pub fn Graph.unfollow(edit self, follower: Name, author: Name) {
   @follows.remove((follower, author))
 }
+
+// ## Blocking
+
+// Whether either has blocked the other.
+pub fn Graph.is_blocked(self, one: Name, other: Name) -> Bool {
+  @blocks.has((one, other)) or @blocks.has((other, one))
+}
+
+pub fn Graph.blocked_by(self, blocker: Name) -> List<Name> {
+  @blocks.all().under(blocker).keys().map(key => key.1)
+}
+
+pub fn Graph.block(edit self, blocker: Name, target: Name) {
+  if @blocks.has((blocker, target)) { return }
+  if @blocks.count_under(blocker) >= max_blocks { fail Rejection.over_quota }
+  @blocks.insert((blocker, target), Block {})
+  @unfollow(blocker, target)
+  @unfollow(target, blocker)
+}
+
+// A block that the target has made stays.
+pub fn Graph.unblock(edit self, blocker: Name, target: Name) { @blocks.remove((blocker, target)) }

@@ -9,3 +9,12 @@ test "an account can follow only so many, and unfollowing makes room" {
   graph.unfollow("ann", "author_0")
   graph.follow("ann", "bob")
 }
+
+test "an account can block only so many, and can still be blocked" {
+  var graph = Graph()
+  for n in 0..max_blocks { graph.block("ann", Name("troll_{n}")) }
+
+  graph.block("ann", "troll_0")
+  expect graph.block("ann", "bob") fails :over_quota
+  graph.block("bob", "ann")
+}

@@ -238,3 +238,59 @@ test "a post that two sessions delete at once is withdrawn once" {
     expect receive("bob") == "POST 1 ann :oops\nWITHDRAW 1"
   })
 }
+
+// ## Blocking
+
+test "a block ends both follows, and stops new ones until its maker lifts it" {
+  with_server(() => {
+    sign_up(["ann", "bob"])
+    confirm("bob", ["FOLLOW ann"])
+    confirm("ann", ["FOLLOW bob", "BLOCK bob"])
+    confirm("bob", ["UNBLOCK ann"])
+    expect send("ann", "BLOCKS") == "OK bob" and send("bob", "BLOCKS") == "OK"
+    expect send("ann", "FOLLOW bob") == "ERR blocked" and send("bob", "FOLLOW ann") == "ERR blocked"
+    expect send("ann", "POST one") == "OK 1\nPOST 1 ann :one"
+    expect send("bob", "POST two") == "OK 2\nPOST 2 bob :two"
+
+    confirm("ann", ["UNBLOCK bob"])
+    expect send("bob", "FOLLOWING") == "OK" and send("ann", "FOLLOWING") == "OK"
+    confirm("bob", ["FOLLOW ann"])
+  })
+}
+
+test "a reader who has since been blocked still gets the withdrawal" {
+  with_server(() => {
+    sign_up(["ann", "bob"])
+    confirm("bob", ["FOLLOW ann"])
+    publish("ann", "POST oops", 1)
+    confirm("ann", ["BLOCK bob"])
+    expect send("ann", "DELETE 1") == "OK\nWITHDRAW 1"
+    expect receive("bob") == "POST 1 ann :oops\nWITHDRAW 1"
+  })
+}
+
+test "a follow that races with a block never outlasts it" {
+  with_server(() => {
+    sign_up(["ann", "bob"])
+    (blocked, followed) = simulate(
+      only: [],
+      () => tasks.all(() => send("ann", "BLOCK bob"), () => send("bob", "FOLLOW ann")),
+    )
+    expect blocked == "OK" and followed is "OK" | "ERR blocked"
+    expect send("ann", "FOLLOWERS") == "OK"
+  })
+}
+
+// This runs many times, each with a different fault inside `simulate`: a crash, a power loss, a
+// full disk or a failed sync, at each write and sync in turn.
+test "whatever fails, a block happens whole or not at all, and a confirmed one is kept" {
+  with_server(() => {
+    sign_up(["ann", "bob"])
+    confirm("bob", ["FOLLOW ann"])
+    reply = simulate(() => send("ann", "BLOCK bob"))
+
+    log_in("phone", "ann")
+    lists = (send("phone", "BLOCKS"), send("phone", "FOLLOWERS"))
+    expect lists == ("OK bob", "OK") or (lists == ("OK", "OK bob") and reply != "OK")
+  })
+}

@@ -12,14 +12,14 @@ pub type Greeting = sign_up(name: Name, password: Text) | log_in(name: Name, pas
 // Each of its later lines.
 pub type Request = ping | quit | query(Query) | command(Command)
 
-pub type Query = following | followers
+pub type Query = following | followers | blocks
 
 pub type Command =
   | relate(relation: Relation, other: Name)
   | publish(body: Body)
   | delete(id: PostId)
 
-pub type Relation = follow | unfollow
+pub type Relation = follow | unfollow | block | unblock
 
 pub fn parse_greeting(line: [u8]) -> Greeting {
   (verb, arguments) = first_word(line.utf8() else fail Rejection.unknown_command)
@@ -38,8 +38,11 @@ pub fn parse_request(line: [u8]) -> Request {
     "QUIT" => without_arguments(:quit, arguments)
     "FOLLOWING" => without_arguments(:query(:following), arguments)
     "FOLLOWERS" => without_arguments(:query(:followers), arguments)
+    "BLOCKS" => without_arguments(:query(:blocks), arguments)
     "FOLLOW" => :command(:relate(:follow, parse_name(arguments)))
     "UNFOLLOW" => :command(:relate(:unfollow, parse_name(arguments)))
+    "BLOCK" => :command(:relate(:block, parse_name(arguments)))
+    "UNBLOCK" => :command(:relate(:unblock, parse_name(arguments)))
     "POST" => :command(:publish(parse_body(arguments)))
     "DELETE" => :command(:delete(parse_id(arguments)))
     else => fail Rejection.unknown_command

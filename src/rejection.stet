@@ -13,6 +13,7 @@ pub type Rejection =
   | no_such_user
   | no_such_post
   | yourself
+  | blocked
   | over_quota   // The account has as many of these as it may.
   | full         // The server has no room for more data.
   | try_later    // Nothing was done, and the same request may work later.
