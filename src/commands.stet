@@ -2,7 +2,7 @@
 // State, which is discarded if the command is refused.
 import ./names { Name }
 import ./posts { Post }
-import ./protocol { Command, Query, Relation }
+import ./protocol { Command, Draft, Query, Relation }
 import ./rejection { Rejection }
 import ./state { State }
 
@@ -11,6 +11,7 @@ pub fn answer(state: State, user: Name, query: Query) -> List<Text> {
   names = match query {
     :following => state.graph.following(user)
     :followers => state.graph.followers(user)
+    :approved => state.graph.approved_by(user)
     :blocks => state.graph.blocked_by(user)
   }
 
@@ -21,7 +22,7 @@ pub fn answer(state: State, user: Name, query: Query) -> List<Text> {
 pub fn run(edit state: State, user: Name, command: Command) -> List<Text> {
   match command {
     :relate(relation, other) => relate(edit state, user, relation, other)
-    :publish(body) => return ["{state.publish(Post { author: user, body })}"]
+    :publish(draft) => return ["{state.publish(compose(user, draft))}"]
     :delete(id) => state.delete(user, id)
   }
 
@@ -34,7 +35,13 @@ fn relate(edit state: State, user: Name, relation: Relation, other: Name) {
   match relation {
     :follow => state.graph.follow(user, other)
     :unfollow => state.graph.unfollow(user, other)
+    :approve => state.graph.set_approval(follower: other, author: user, is_approved: true)
+    :unapprove => state.graph.set_approval(follower: other, author: user, is_approved: false)
     :block => state.graph.block(user, other)
     :unblock => state.graph.unblock(user, other)
   }
+}
+
+fn compose(author: Name, draft: Draft) -> Post {
+  Post { author, is_protected: draft.is_protected, body: draft.body }
 }

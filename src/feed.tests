@@ -25,3 +25,12 @@ test "a feed ends once it has as many posts as it can remember" {
   expect feed.advance(state).size == 1
   expect feed.advance(state) fails :session_full
 }
+
+test "a slow reader doesn't get a protected post after losing their approval" {
+  var state = State.new(), feed = Feed("bob", state)
+  state.graph.follow("bob", "ann")
+  state.graph.set_approval("bob", "ann", true)
+  _ = state.publish(Post { author: "ann", is_protected: true, body: "secret" })
+  state.graph.set_approval("bob", "ann", false)
+  expect feed.advance(state).is_empty()
+}

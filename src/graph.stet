@@ -1,4 +1,4 @@
-// Who follows and blocks whom. Other modules can change that only through the methods here.
+// Who follows, approves and blocks whom. Other modules can change that only through these methods.
 import server/store
 import ./names { Name }
 import ./rejection { Rejection }
@@ -8,7 +8,7 @@ const max_blocks = 10_000
 
 // A follower, and the author whom they follow.
 type FollowKey = (Name, Name)
-data Follow {}
+data Follow { is_approved: Bool }
 data FollowIndexes { author: store.Index<Name> }
 
 FollowIndexes is store.Indexes<FollowKey, Follow> {
@@ -47,11 +47,28 @@ pub fn Graph.follow(edit self, follower: Name, author: Name) {
   if @is_blocked(follower, author) { fail Rejection.blocked }
   if @is_following(follower, author) { return }
   if @follows.count_under(follower) >= max_following { fail Rejection.over_quota }
-  @follows.insert((follower, author), Follow {})
+  @follows.insert((follower, author), Follow { is_approved: false })
 }
 
 pub fn Graph.unfollow(edit self, follower: Name, author: Name) {
   @follows.remove((follower, author))
+}
+
+// ## Approving
+
+// Whether the follower may have the author's protected posts. The author always may.
+pub fn Graph.is_approved(self, follower: Name, author: Name) -> Bool {
+  follower == author or @follows.get((follower, author))?.is_approved == true
+}
+
+pub fn Graph.approved_by(self, author: Name) -> List<Name> {
+  @followers(author).filter(follower => @is_approved(follower, author))
+}
+
+// An approval is part of a follow, and ends with it.
+pub fn Graph.set_approval(edit self, follower: Name, author: Name, is_approved: Bool) {
+  if not @follows.has((follower, author)) { fail Rejection.not_a_follower }
+  @follows.put((follower, author), Follow { is_approved })
 }
 
 // ## Blocking

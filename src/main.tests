@@ -294,3 +294,40 @@ test "whatever fails, a block happens whole or not at all, and a confirmed one i
     expect lists == ("OK bob", "OK") or (lists == ("OK", "OK bob") and reply != "OK")
   })
 }
+
+// ## Protected posts
+
+test "a protected post goes only to approved followers" {
+  with_server(() => {
+    sign_up(["ann", "friend", "fan"])
+    for reader in ["friend", "fan"] { confirm(reader, ["FOLLOW ann"]) }
+    confirm("ann", ["APPROVE friend", "FOLLOW fan"])
+    confirm("fan", ["APPROVE ann"])
+    confirm("friend", ["FOLLOW ann"])
+    expect send("ann", "APPROVED") == "OK friend"
+
+    expect send("ann", "PROTECTED POST secret") == "OK 1\nPOST 1 ann protected :secret"
+    expect send("ann", "DELETE 1") == "OK\nWITHDRAW 1"
+    expect receive("friend") == "POST 1 ann protected :secret\nWITHDRAW 1"
+    expect receive("fan") == ""
+  })
+}
+
+test "an approval needs a follow, and doesn't come back once it has ended" {
+  with_server(() => {
+    sign_up(["ann", "bob"])
+    expect send("ann", "APPROVE bob") == "ERR not_a_follower"
+    confirm("bob", ["FOLLOW ann"])
+    confirm("ann", ["APPROVE bob"])
+    match each(0..3) {
+      0 => confirm("ann", ["UNAPPROVE bob"])
+      1 => confirm("ann", ["BLOCK bob", "UNBLOCK bob"])
+      else => confirm("bob", ["UNFOLLOW ann"])
+    }
+
+    confirm("bob", ["FOLLOW ann"])
+    publish("ann", "PROTECTED POST secret", 1)
+    publish("ann", "POST news", 2)
+    expect receive("bob") == "POST 2 ann :news"
+  })
+}

@@ -15,4 +15,4 @@ fn is_body(text: Str) -> Bool {
     and not text.chars.any(c => c.is_unsafe_to_print())
 }
 
-pub data Post { author: Name, body: Body }
+pub data Post { author: Name, is_protected: Bool = false, body: Body }

@@ -1,7 +1,7 @@
 // The lines that clients send, and the lines that they get. README.md describes the protocol.
 import ./feed { Notice }
 import ./names { Name }
-import ./posts { Body, PostId }
+import ./posts { Body, Post, PostId }
 import ./rejection { Rejection }
 
 // ## From a client
@@ -12,14 +12,12 @@ pub type Greeting = sign_up(name: Name, password: Text) | log_in(name: Name, pas
 // Each of its later lines.
 pub type Request = ping | quit | query(Query) | command(Command)
 
-pub type Query = following | followers | blocks
+pub type Query = following | followers | approved | blocks
 
-pub type Command =
-  | relate(relation: Relation, other: Name)
-  | publish(body: Body)
-  | delete(id: PostId)
+pub type Command = relate(relation: Relation, other: Name) | publish(Draft) | delete(id: PostId)
 
-pub type Relation = follow | unfollow | block | unblock
+pub type Relation = follow | unfollow | approve | unapprove | block | unblock
+pub data Draft { is_protected: Bool, body: Body }
 
 pub fn parse_greeting(line: [u8]) -> Greeting {
   (verb, arguments) = first_word(line.utf8() else fail Rejection.unknown_command)
@@ -32,19 +30,31 @@ pub fn parse_greeting(line: [u8]) -> Greeting {
 }
 
 pub fn parse_request(line: [u8]) -> Request {
-  (verb, arguments) = first_word(line.utf8() else fail Rejection.unknown_command)
+  text = line.utf8() else fail Rejection.unknown_command
+  (verb, arguments) = first_word(text)
   match verb {
     "PING" => without_arguments(:ping, arguments)
     "QUIT" => without_arguments(:quit, arguments)
     "FOLLOWING" => without_arguments(:query(:following), arguments)
     "FOLLOWERS" => without_arguments(:query(:followers), arguments)
+    "APPROVED" => without_arguments(:query(:approved), arguments)
     "BLOCKS" => without_arguments(:query(:blocks), arguments)
     "FOLLOW" => :command(:relate(:follow, parse_name(arguments)))
     "UNFOLLOW" => :command(:relate(:unfollow, parse_name(arguments)))
+    "APPROVE" => :command(:relate(:approve, parse_name(arguments)))
+    "UNAPPROVE" => :command(:relate(:unapprove, parse_name(arguments)))
     "BLOCK" => :command(:relate(:block, parse_name(arguments)))
     "UNBLOCK" => :command(:relate(:unblock, parse_name(arguments)))
-    "POST" => :command(:publish(parse_body(arguments)))
     "DELETE" => :command(:delete(parse_id(arguments)))
+    "PROTECTED" => :command(:publish(parse_draft(arguments, is_protected: true)))
+    else => :command(:publish(parse_draft(text, is_protected: false)))
+  }
+}
+
+fn parse_draft(text: Str, is_protected: Bool) -> Draft {
+  (verb, arguments) = first_word(text)
+  match verb {
+    "POST" => Draft { is_protected, body: parse_body(arguments) }
     else => fail Rejection.unknown_command
   }
 }
@@ -72,7 +82,8 @@ expect parse_greeting("") fails :unknown_command
 expect parse_request("PING me") fails :bad_arguments
 expect parse_request("DELETE -1") fails :bad_id
 expect parse_request("DELETE 99999999999999999999") fails :bad_id
-expect parse_request("POST  café: 👩‍👧") == :command(:publish(" café: 👩‍👧"))
+expect parse_request("POST  café: 👩‍👧") is :command(:publish(Draft { body: " café: 👩‍👧", .. }))
+expect parse_request("PROTECTED PROTECTED POST hi") fails :unknown_command
 expect parse_request("POST {"x".repeat(2_000)}") is :command(_)
 expect parse_request("POST {"x".repeat(2_001)}") fails :bad_text
 expect parse_request("POST  ") fails :bad_text
@@ -90,7 +101,12 @@ pub fn goodbye_line(reason: Str) -> Text { "BYE {reason}\n" }
 
 pub fn notice_line(notice: Notice) -> Text {
   match notice {
-    :post(id, post) => "POST {id} {post.author} :{post.body}\n"
+    :post(id, post) => post_line(id, post)
     :withdrawal(id) => "WITHDRAW {id}\n"
   }
+}
+
+fn post_line(id: PostId, post: Post) -> Text {
+  protection = if post.is_protected { " protected" } else { "" }
+  "POST {id} {post.author}{protection} :{post.body}\n"
 }

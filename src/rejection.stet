@@ -14,6 +14,7 @@ pub type Rejection =
   | no_such_post
   | yourself
   | blocked
+  | not_a_follower
   | over_quota   // The account has as many of these as it may.
   | full         // The server has no room for more data.
   | try_later    // Nothing was done, and the same request may work later.

@@ -19,7 +19,7 @@ fn sign_up(name: Name, password: Str) -> Name {
     fail if failure.status == 400 { Rejection.weak_password } else { Rejection.try_later }
   }
 
-  state.change((draft, _) => draft.add_account(name, hash))
+  state.change((next, _) => next.add_account(name, hash))
   name
 }
 

@@ -87,7 +87,7 @@ fn respond(user: Name, request: Request) -> Text {
     :ping | :quit => protocol.ok_line([])
     :query(query) => protocol.ok_line(commands.answer(database.state(), user, query))
     :command(command) => {
-      words = state.change((draft, _) => commands.run(edit draft, user, command)) catch reason {
+      words = state.change((next, _) => commands.run(edit next, user, command)) catch reason {
         return protocol.error_line(reason)
       }
 
