@@ -1,15 +1,26 @@
 // Who gets a post.
 import ./graph { Graph }
 import ./names { Name }
-import ./posts { Post }
+import ./posts { Party, Post }
 
 // Whether the post's restrictions let this reader have it, by whatever route it comes.
 pub fn may_read(graph: Graph, reader: Name, post: Post) -> Bool {
-  not graph.is_blocked(reader, post.author)
-    and (not post.is_protected or graph.is_approved(reader, post.author))
+  post.parties().all(party => allows(graph, party, reader))
+}
+
+fn allows(graph: Graph, party: Party, reader: Name) -> Bool {
+  not graph.is_blocked(reader, party.name)
+    and (not party.is_protected or graph.is_approved(reader, party.name))
 }
 
 // Whether a new post is meant for this reader.
 pub fn is_addressed_to(graph: Graph, reader: Name, post: Post) -> Bool {
-  graph.is_following(reader, post.author) and may_read(graph, reader, post)
+  if not graph.is_following(reader, post.author) { return false }
+  if post.link is :reply_to(_, party)
+      and reader != post.author
+      and not graph.is_following(reader, party.name) {
+    return false
+  }
+
+  may_read(graph, reader, post)
 }

@@ -1,7 +1,7 @@
 // Carries out a signed-in user's requests. Nothing here waits. A command edits a draft of the
 // State, which is discarded if the command is refused.
 import ./names { Name }
-import ./posts { Post }
+import ./posts { Link, Post }
 import ./protocol { Command, Draft, Query, Relation }
 import ./rejection { Rejection }
 import ./state { State }
@@ -22,7 +22,7 @@ pub fn answer(state: State, user: Name, query: Query) -> List<Text> {
 pub fn run(edit state: State, user: Name, command: Command) -> List<Text> {
   match command {
     :relate(relation, other) => relate(edit state, user, relation, other)
-    :publish(draft) => return ["{state.publish(compose(user, draft))}"]
+    :publish(draft) => return ["{state.publish(compose(state, user, draft))}"]
     :delete(id) => state.delete(user, id)
   }
 
@@ -42,6 +42,11 @@ fn relate(edit state: State, user: Name, relation: Relation, other: Name) {
   }
 }
 
-fn compose(author: Name, draft: Draft) -> Post {
-  Post { author, is_protected: draft.is_protected, body: draft.body }
+fn compose(state: State, author: Name, draft: Draft) -> Post {
+  link: Link = match draft.kind {
+    :standalone => :standalone
+    :reply_to(id) => :reply_to(id, state.readable_post(author, id).own_party())
+  }
+
+  Post { author, is_protected: draft.is_protected, link, body: draft.body }
 }

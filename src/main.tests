@@ -331,3 +331,53 @@ test "an approval needs a follow, and doesn't come back once it has ended" {
     expect receive("bob") == "POST 2 ann :news"
   })
 }
+
+// ## Replies
+
+test "a reply goes to its author, and to those who follow both parties" {
+  with_server(() => {
+    sign_up(["ann", "bob", "both", "only_ann", "only_bob"])
+    publish("ann", "POST question", 1)
+    for reader in ["both", "only_ann"] { confirm(reader, ["FOLLOW ann"]) }
+    for reader in ["both", "only_bob"] { confirm(reader, ["FOLLOW bob"]) }
+
+    expect send("bob", "REPLY 1 answer") == "OK 2\nPOST 2 bob reply_to=1 :answer"
+    expect receive("both") == "POST 2 bob reply_to=1 :answer"
+    for reader in ["ann", "only_ann", "only_bob"] { expect receive(reader) == "" }
+
+    // Ann counts as following herself, and so does Bob in a thread of his own.
+    confirm("ann", ["FOLLOW bob"])
+    publish("bob", "REPLY 1 again", 3)
+    expect receive("ann") == "POST 3 bob reply_to=1 :again"
+    publish("bob", "REPLY 3 more", 4)
+    expect receive("only_bob") == "POST 4 bob reply_to=3 :more"
+  })
+}
+
+test "a reply to a protected post stays among its author's approved followers" {
+  with_server(() => {
+    sign_up(["ann", "friend", "fan"])
+    publish("ann", "PROTECTED POST secret", 1)
+    confirm("friend", ["FOLLOW ann"])
+    confirm("fan", ["FOLLOW ann", "FOLLOW friend"])
+    confirm("ann", ["APPROVE friend", "FOLLOW friend"])
+
+    publish("friend", "REPLY 1 I won't tell", 2)
+    expect receive("ann") == "POST 2 friend reply_to=1 :I won't tell"
+    expect receive("fan") == ""
+  })
+}
+
+test "a post that someone may not read can't be told from one that doesn't exist" {
+  with_server(() => {
+    sign_up(["ann", "bob", "cat"])
+    publish("ann", "PROTECTED POST secret", 1)
+    publish("cat", "POST news", 2)
+    confirm("cat", ["BLOCK bob"])
+    for id in 1..=3 {
+      for line in ["REPLY {id} hi", "DELETE {id}"] {
+        expect send("bob", line) == "ERR no_such_post"
+      }
+    }
+  })
+}

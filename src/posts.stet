@@ -15,4 +15,21 @@ fn is_body(text: Str) -> Bool {
     and not text.chars.any(c => c.is_unsafe_to_print())
 }
 
-pub data Post { author: Name, is_protected: Bool = false, body: Body }
+// Someone whose restrictions a post carries. Those are their blocks, and their protection if the
+// post that they wrote has it.
+pub data Party { name: Name, is_protected: Bool }
+
+// A link has its own copy of the parties, so their restrictions outlast the post that it refers to.
+pub type Link = standalone | reply_to(id: PostId, party: Party)
+
+pub data Post { author: Name, is_protected: Bool = false, link: Link = :standalone, body: Body }
+
+pub fn Post.own_party(self) -> Party { Party { name: @author, is_protected: @is_protected } }
+
+// Everyone who has a say in who reads this post.
+pub fn Post.parties(self) -> List<Party> {
+  match @link {
+    :standalone => [@own_party()]
+    :reply_to(_, party) => [@own_party(), party]
+  }
+}

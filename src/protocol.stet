@@ -17,7 +17,8 @@ pub type Query = following | followers | approved | blocks
 pub type Command = relate(relation: Relation, other: Name) | publish(Draft) | delete(id: PostId)
 
 pub type Relation = follow | unfollow | approve | unapprove | block | unblock
-pub data Draft { is_protected: Bool, body: Body }
+pub data Draft { is_protected: Bool, kind: DraftKind, body: Body }
+pub type DraftKind = standalone | reply_to(PostId)
 
 pub fn parse_greeting(line: [u8]) -> Greeting {
   (verb, arguments) = first_word(line.utf8() else fail Rejection.unknown_command)
@@ -53,8 +54,10 @@ pub fn parse_request(line: [u8]) -> Request {
 
 fn parse_draft(text: Str, is_protected: Bool) -> Draft {
   (verb, arguments) = first_word(text)
+  (id, body) = first_word(arguments)
   match verb {
-    "POST" => Draft { is_protected, body: parse_body(arguments) }
+    "POST" => Draft { is_protected, kind: :standalone, body: parse_body(arguments) }
+    "REPLY" => Draft { is_protected, kind: :reply_to(parse_id(id)), body: parse_body(body) }
     else => fail Rejection.unknown_command
   }
 }
@@ -86,6 +89,8 @@ expect parse_request("POST  café: 👩‍👧") is :command(:publish(Draft { bo
 expect parse_request("PROTECTED PROTECTED POST hi") fails :unknown_command
 expect parse_request("POST {"x".repeat(2_000)}") is :command(_)
 expect parse_request("POST {"x".repeat(2_001)}") fails :bad_text
+expect parse_request("REPLY 1") fails :bad_text
+expect parse_request("REPLY hello") fails :bad_id
 expect parse_request("POST  ") fails :bad_text
 expect parse_request("POST hi\rPOST 9 ann :forged") fails :bad_text
 
@@ -108,5 +113,10 @@ pub fn notice_line(notice: Notice) -> Text {
 
 fn post_line(id: PostId, post: Post) -> Text {
   protection = if post.is_protected { " protected" } else { "" }
-  "POST {id} {post.author}{protection} :{post.body}\n"
+  link = match post.link {
+    :standalone => ""
+    :reply_to(parent, _) => " reply_to={parent}"
+  }
+
+  "POST {id} {post.author}{protection}{link} :{post.body}\n"
 }

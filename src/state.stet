@@ -3,6 +3,7 @@ import error
 import server/rules
 import server/saved_state
 import server/store
+import ./audience
 import ./events { EventLog }
 import ./graph { Graph }
 import ./names { Name }
@@ -65,6 +66,13 @@ pub fn State.password_hash(self, name: Name) -> Text? { @accounts.get(name)?.pas
 // ## Posts
 
 pub fn State.post(self, id: PostId) -> Post? { @posts.get(id) }
+
+// A post that the user may not read is refused just as a missing one is.
+pub fn State.readable_post(self, user: Name, id: PostId) -> Post {
+  post = @posts.get(id) else fail Rejection.no_such_post
+  if not audience.may_read(@graph, user, post) { fail Rejection.no_such_post }
+  post
+}
 
 pub fn State.publish(edit self, take post: Post) -> PostId {
   @last_post_number += 1
