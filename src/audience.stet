@@ -24,3 +24,10 @@ pub fn is_addressed_to(graph: Graph, reader: Name, post: Post) -> Bool {
 
   may_read(graph, reader, post)
 }
+
+// Whether a repost is meant for this reader.
+pub fn is_passed_on_to(graph: Graph, reader: Name, reposter: Name, post: Post) -> Bool {
+  graph.is_following(reader, reposter)
+    and not graph.is_blocked(reader, reposter)
+    and may_read(graph, reader, post)
+}

@@ -23,6 +23,7 @@ pub fn run(edit state: State, user: Name, command: Command) -> List<Text> {
   match command {
     :relate(relation, other) => relate(edit state, user, relation, other)
     :publish(draft) => return ["{state.publish(compose(state, user, draft))}"]
+    :repost(id) => state.repost(user, id)
     :delete(id) => state.delete(user, id)
   }
 

@@ -1,12 +1,13 @@
 // What has lately happened to posts, in order. An event is added in the change that causes it, so
 // no reader hears of something that isn't on disk, and none misses something that is.
 import server/store
+import ./names { Name }
 import ./posts { PostId }
 
 // How far a session may fall behind the whole site.
 pub const max_backlog = 20_000
 
-pub type Event = published(id: PostId) | deleted(id: PostId)
+pub type Event = published(id: PostId) | reposted(id: PostId, by: Name) | deleted(id: PostId)
 
 // The events aren't saved, since no session outlives the process.
 pub type EventLog {

@@ -10,7 +10,10 @@ import ./state { State }
 const max_received = 100_000
 
 // Something to push to the reader.
-pub type Notice = post(id: PostId, post: Post) | withdrawal(id: PostId)
+pub type Notice = post(id: PostId, post: Post, route: Route) | withdrawal(id: PostId)
+
+// How a post came to the reader.
+pub type Route = direct | reposted_by(Name)
 
 // Why a feed can't go on. The client gets "BYE" and the case's name.
 pub type FeedEnd = too_slow | session_full
@@ -34,18 +37,24 @@ pub fn Feed.advance(edit self, state: State) -> List<Notice> fails FeedEnd {
   if @received.size >= max_received { fail FeedEnd.session_full }
   @position += 1
   match event {
-    :published(id) => {
-      post = state.post(id) else return []  // It was deleted before this reader got to it.
-      if audience.is_addressed_to(state.graph, @reader, post) { @show(id, post) } else { [] }
-    }
+    :published(id) => @offer(state, id, :direct)
+    :reposted(id, reposter) => @offer(state, id, :reposted_by(reposter))
     :deleted(id) => @withdraw(id)
   }
 }
 
-fn Feed.show(edit self, id: PostId, post: Post) -> List<Notice> {
+// Shows a post, if it's new to this session and the reader is in its audience.
+fn Feed.offer(edit self, state: State, id: PostId, route: Route) -> List<Notice> {
   if @received.has(id) { return [] }
+  post = state.post(id) else return []  // It was deleted before this reader got to it.
+  is_in_audience = match route {
+    :direct => audience.is_addressed_to(state.graph, @reader, post)
+    :reposted_by(reposter) => audience.is_passed_on_to(state.graph, @reader, reposter, post)
+  }
+
+  if not is_in_audience { return [] }
   @received[id] = :shown
-  [:post(id, post)]
+  [:post(id, post, route)]
 }
 
 // This goes by what the reader was sent, whoever they follow now.

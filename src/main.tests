@@ -375,9 +375,74 @@ test "a post that someone may not read can't be told from one that doesn't exist
     publish("cat", "POST news", 2)
     confirm("cat", ["BLOCK bob"])
     for id in 1..=3 {
-      for line in ["REPLY {id} hi", "DELETE {id}"] {
+      for line in ["REPLY {id} hi", "REPOST {id}", "DELETE {id}"] {
         expect send("bob", line) == "ERR no_such_post"
       }
     }
+  })
+}
+
+// ## Reposts
+
+test "a post is shown once in a session, however many friends repost it at once" {
+  with_server(() => {
+    friends = ["bob", "cat"]
+    sign_up(["ann", "bob", "cat", "reader"])
+    confirm("reader", ["FOLLOW bob", "FOLLOW cat"])
+    publish("ann", "POST news", 1)
+    _ = simulate(only: [], () => tasks.map(friends, friend => send(friend, "REPOST 1")))
+    expect receive("reader") is "POST 1 ann reposted_by=bob :news"
+      | "POST 1 ann reposted_by=cat :news"
+
+    log_in("phone", "reader")
+    confirm("bob", ["REPOST 1"])
+    expect receive("phone") == "POST 1 ann reposted_by=bob :news"
+    expect receive("reader") == ""
+
+    expect send("bob", "DELETE 1") == "ERR no_such_post"
+    expect send("ann", "DELETE 1") == "OK\nWITHDRAW 1"
+    for reader in ["reader", "phone", "bob"] { expect receive(reader) == "WITHDRAW 1" }
+    expect send("bob", "REPOST 1") == "ERR no_such_post"
+  })
+}
+
+test "a block holds through a repost, whoever made the block" {
+  with_server(() => {
+    sign_up(["ann", "bob", "reader"])
+    confirm("reader", ["FOLLOW bob"])
+    (blocker, target) = each(("ann", "reader"), ("reader", "ann"))
+    confirm(blocker, ["BLOCK {target}"])
+    publish("ann", "POST news", 1)
+    expect send("bob", "REPOST 1") == "OK\nPOST 1 ann reposted_by=bob :news"
+    expect send("ann", "DELETE 1") == "OK\nWITHDRAW 1"
+    expect receive("reader") == ""
+  })
+}
+
+test "a repost of a protected post reaches only its author's approved followers" {
+  with_server(() => {
+    sign_up(["ann", "bob", "friend", "fan"])
+    publish("ann", "PROTECTED POST secret", 1)
+    confirm("bob", ["FOLLOW ann"])
+    for reader in ["friend", "fan"] { confirm(reader, ["FOLLOW ann", "FOLLOW bob"]) }
+    confirm("ann", ["APPROVE bob", "APPROVE friend"])
+    confirm("bob", ["APPROVE fan"])
+
+    _ = send("bob", "REPOST 1")
+    expect receive("friend") == "POST 1 ann protected reposted_by=bob :secret"
+    expect receive("fan") == ""
+  })
+}
+
+test "a reposted reply goes to the reposter's followers, but not across either party's block" {
+  with_server(() => {
+    sign_up(["ann", "bob", "cat", "reader", "troll"])
+    for reader in ["reader", "troll"] { confirm(reader, ["FOLLOW cat"]) }
+    confirm("ann", ["BLOCK troll"])
+    publish("ann", "POST question", 1)
+    publish("bob", "REPLY 1 answer", 2)
+    _ = send("cat", "REPOST 2")
+    expect receive("reader") == "POST 2 bob reply_to=1 reposted_by=cat :answer"
+    expect receive("troll") == ""
   })
 }

@@ -1,5 +1,5 @@
 // The lines that clients send, and the lines that they get. README.md describes the protocol.
-import ./feed { Notice }
+import ./feed { Notice, Route }
 import ./names { Name }
 import ./posts { Body, Post, PostId }
 import ./rejection { Rejection }
@@ -14,7 +14,11 @@ pub type Request = ping | quit | query(Query) | command(Command)
 
 pub type Query = following | followers | approved | blocks
 
-pub type Command = relate(relation: Relation, other: Name) | publish(Draft) | delete(id: PostId)
+pub type Command =
+  | relate(relation: Relation, other: Name)
+  | publish(Draft)
+  | repost(id: PostId)
+  | delete(id: PostId)
 
 pub type Relation = follow | unfollow | approve | unapprove | block | unblock
 pub data Draft { is_protected: Bool, kind: DraftKind, body: Body }
@@ -46,6 +50,7 @@ pub fn parse_request(line: [u8]) -> Request {
     "UNAPPROVE" => :command(:relate(:unapprove, parse_name(arguments)))
     "BLOCK" => :command(:relate(:block, parse_name(arguments)))
     "UNBLOCK" => :command(:relate(:unblock, parse_name(arguments)))
+    "REPOST" => :command(:repost(parse_id(arguments)))
     "DELETE" => :command(:delete(parse_id(arguments)))
     "PROTECTED" => :command(:publish(parse_draft(arguments, is_protected: true)))
     else => :command(:publish(parse_draft(text, is_protected: false)))
@@ -106,17 +111,22 @@ pub fn goodbye_line(reason: Str) -> Text { "BYE {reason}\n" }
 
 pub fn notice_line(notice: Notice) -> Text {
   match notice {
-    :post(id, post) => post_line(id, post)
+    :post(id, post, route) => post_line(id, post, route)
     :withdrawal(id) => "WITHDRAW {id}\n"
   }
 }
 
-fn post_line(id: PostId, post: Post) -> Text {
+fn post_line(id: PostId, post: Post, route: Route) -> Text {
   protection = if post.is_protected { " protected" } else { "" }
   link = match post.link {
     :standalone => ""
     :reply_to(parent, _) => " reply_to={parent}"
   }
 
-  "POST {id} {post.author}{protection}{link} :{post.body}\n"
+  via = match route {
+    :direct => ""
+    :reposted_by(name) => " reposted_by={name}"
+  }
+
+  "POST {id} {post.author}{protection}{link}{via} :{post.body}\n"
 }

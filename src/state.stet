@@ -82,6 +82,12 @@ pub fn State.publish(edit self, take post: Post) -> PostId {
   id
 }
 
+// A repost is only an event. It reaches whoever is connected, and nothing of it is kept.
+pub fn State.repost(edit self, user: Name, id: PostId) {
+  _ = @readable_post(user, id)
+  @events.add(:reposted(id, user))
+}
+
 // Someone else's post is refused just as a missing one is, which gives nothing away about it.
 pub fn State.delete(edit self, user: Name, id: PostId) {
   post = @posts.get(id) else fail Rejection.no_such_post
