@@ -47,6 +47,7 @@ fn compose(state: State, author: Name, draft: Draft) -> Post {
   link: Link = match draft.kind {
     :standalone => :standalone
     :reply_to(id) => :reply_to(id, state.readable_post(author, id).own_party())
+    :quote_of(id) => posts.quote_link(id, state.readable_post(author, id))
   }
 
   Post { author, is_protected: draft.is_protected, link, body: draft.body }

@@ -13,7 +13,7 @@ const max_received = 100_000
 pub type Notice = post(id: PostId, post: Post, route: Route) | withdrawal(id: PostId)
 
 // How a post came to the reader.
-pub type Route = direct | reposted_by(Name)
+pub type Route = direct | reposted_by(Name) | quoted_in(PostId)
 
 // Why a feed can't go on. The client gets "BYE" and the case's name.
 pub type FeedEnd = too_slow | session_full
@@ -43,18 +43,33 @@ pub fn Feed.advance(edit self, state: State) -> List<Notice> fails FeedEnd {
   }
 }
 
-// Shows a post, if it's new to this session and the reader is in its audience.
+// Shows a post if it's due. A quotation is preceded by the post that it quotes, if that's due too.
 fn Feed.offer(edit self, state: State, id: PostId, route: Route) -> List<Notice> {
-  if @received.has(id) { return [] }
-  post = state.post(id) else return []  // It was deleted before this reader got to it.
+  post = @admit(state, id, route) else return []
+  var notices = List<Notice>()
+  if post.link is :quote_of(quoted_id, _)
+      and @admit(state, quoted_id, :quoted_in(id)) is some(quoted) {
+    notices.push(:post(quoted_id, quoted, :quoted_in(id)))
+  }
+
+  notices.push(:post(id, post, route))
+  notices
+}
+
+// Returns the post and counts it as shown, if it's new to this session and the reader is in its
+// audience.
+fn Feed.admit(edit self, state: State, id: PostId, route: Route) -> Post? {
+  if @received.has(id) { return none }
+  post = try state.post(id)  // It may have been deleted before this reader got to it.
   is_in_audience = match route {
     :direct => audience.is_addressed_to(state.graph, @reader, post)
     :reposted_by(reposter) => audience.is_passed_on_to(state.graph, @reader, reposter, post)
+    :quoted_in(_) => audience.may_read(state.graph, @reader, post)
   }
 
-  if not is_in_audience { return [] }
+  if not is_in_audience { return none }
   @received[id] = :shown
-  [:post(id, post, route)]
+  post
 }
 
 // This goes by what the reader was sent, whoever they follow now.

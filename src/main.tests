@@ -375,7 +375,7 @@ test "a post that someone may not read can't be told from one that doesn't exist
     publish("cat", "POST news", 2)
     confirm("cat", ["BLOCK bob"])
     for id in 1..=3 {
-      for line in ["REPLY {id} hi", "REPOST {id}", "DELETE {id}"] {
+      for line in ["REPLY {id} hi", "QUOTE {id} hi", "REPOST {id}", "DELETE {id}"] {
         expect send("bob", line) == "ERR no_such_post"
       }
     }
@@ -444,5 +444,58 @@ test "a reposted reply goes to the reposter's followers, but not across either p
     _ = send("cat", "REPOST 2")
     expect receive("reader") == "POST 2 bob reply_to=1 reposted_by=cat :answer"
     expect receive("troll") == ""
+  })
+}
+
+// ## Quotations
+
+test "a quotation brings the quoted post, to a session that hasn't had it" {
+  with_server(() => {
+    sign_up(["ann", "bob", "both", "only_bob"])
+    confirm("both", ["FOLLOW ann", "FOLLOW bob"])
+    confirm("only_bob", ["FOLLOW bob"])
+    publish("ann", "POST news", 1)
+    publish("bob", "QUOTE 1 look", 2)
+    confirm("bob", ["REPOST 1"])
+    expect receive("both") == "POST 1 ann :news\nPOST 2 bob quotes=1 :look"
+    expect receive("only_bob") == "POST 1 ann quoted_in=2 :news\nPOST 2 bob quotes=1 :look"
+
+    _ = send("ann", "DELETE 1")
+    for reader in ["both", "only_bob"] { expect receive(reader) == "WITHDRAW 1" }
+
+    log_in("phone", "only_bob")
+    _ = send("bob", "REPOST 2")
+    expect receive("phone") == "POST 2 bob quotes=1 reposted_by=bob :look"
+  })
+}
+
+test "a block holds down a chain of quotations, even once its middle is deleted" {
+  with_server(() => {
+    sign_up(["ann", "bob", "cat", "reader"])
+    confirm("reader", ["FOLLOW bob", "FOLLOW cat"])
+    (blocker, target) = each(("ann", "reader"), ("reader", "ann"))
+    confirm(blocker, ["BLOCK {target}"])
+    publish("ann", "POST news", 1)
+    publish("bob", "QUOTE 1 look", 2)
+    publish("cat", "QUOTE 2 look again", 3)
+    _ = send("bob", "DELETE 2")
+    _ = send("bob", "REPOST 3")
+    expect receive("reader") == ""
+    expect send("reader", "QUOTE 3 what's this?") == "ERR no_such_post"
+  })
+}
+
+test "a quotation of a protected post reaches only its author's approved followers" {
+  with_server(() => {
+    sign_up(["ann", "bob", "friend", "fan"])
+    publish("ann", "PROTECTED POST secret", 1)
+    confirm("bob", ["FOLLOW ann"])
+    for reader in ["friend", "fan"] { confirm(reader, ["FOLLOW ann", "FOLLOW bob"]) }
+    confirm("ann", ["APPROVE bob", "APPROVE friend"])
+
+    publish("bob", "QUOTE 1 look", 2)
+    expect receive("friend")
+      == "POST 1 ann protected quoted_in=2 :secret\nPOST 2 bob quotes=1 :look"
+    expect receive("fan") == ""
   })
 }

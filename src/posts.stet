@@ -1,7 +1,9 @@
 // What a post is. It never changes once it's published.
 import ./names { Name }
+import ./rejection { Rejection }
 
 const max_body_size = 2_000
+const max_quoted_parties = 100
 
 // Ids count up from 1, and are never used again.
 pub type PostId = distinct Int
@@ -20,7 +22,10 @@ fn is_body(text: Str) -> Bool {
 pub data Party { name: Name, is_protected: Bool }
 
 // A link has its own copy of the parties, so their restrictions outlast the post that it refers to.
-pub type Link = standalone | reply_to(id: PostId, party: Party)
+pub type Link =
+  | standalone
+  | reply_to(id: PostId, party: Party)
+  | quote_of(id: PostId, parties: List<Party>)
 
 pub data Post { author: Name, is_protected: Bool = false, link: Link = :standalone, body: Body }
 
@@ -31,5 +36,17 @@ pub fn Post.parties(self) -> List<Party> {
   match @link {
     :standalone => [@own_party()]
     :reply_to(_, party) => [@own_party(), party]
+    :quote_of(_, parties) => {
+      var all = copy parties
+      all.push_unique(@own_party())
+      all
+    }
   }
+}
+
+// A quotation carries all that the quoted post does, so restrictions hold down a chain of them.
+pub fn quote_link(id: PostId, quoted: Post) -> Link {
+  parties = quoted.parties()
+  if parties.size > max_quoted_parties { fail Rejection.too_deep }
+  :quote_of(id, parties)
 }

@@ -22,7 +22,7 @@ pub type Command =
 
 pub type Relation = follow | unfollow | approve | unapprove | block | unblock
 pub data Draft { is_protected: Bool, kind: DraftKind, body: Body }
-pub type DraftKind = standalone | reply_to(PostId)
+pub type DraftKind = standalone | reply_to(PostId) | quote_of(PostId)
 
 pub fn parse_greeting(line: [u8]) -> Greeting {
   (verb, arguments) = first_word(line.utf8() else fail Rejection.unknown_command)
@@ -63,6 +63,7 @@ fn parse_draft(text: Str, is_protected: Bool) -> Draft {
   match verb {
     "POST" => Draft { is_protected, kind: :standalone, body: parse_body(arguments) }
     "REPLY" => Draft { is_protected, kind: :reply_to(parse_id(id)), body: parse_body(body) }
+    "QUOTE" => Draft { is_protected, kind: :quote_of(parse_id(id)), body: parse_body(body) }
     else => fail Rejection.unknown_command
   }
 }
@@ -121,11 +122,13 @@ fn post_line(id: PostId, post: Post, route: Route) -> Text {
   link = match post.link {
     :standalone => ""
     :reply_to(parent, _) => " reply_to={parent}"
+    :quote_of(quoted, _) => " quotes={quoted}"
   }
 
   via = match route {
     :direct => ""
     :reposted_by(name) => " reposted_by={name}"
+    :quoted_in(quotation) => " quoted_in={quotation}"
   }
 
   "POST {id} {post.author}{protection}{link}{via} :{post.body}\n"
