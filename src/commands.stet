@@ -30,6 +30,14 @@ pub fn run(edit state: State, user: Name, command: Command) -> List<Text> {
   []
 }
 
+// Whether the command takes something back, which has to work even when the server is full.
+pub fn is_retraction(command: Command) -> Bool {
+  match command {
+    :relate(:unfollow | :unapprove | :block, _) | :delete(_) => true
+    :relate(:follow | :approve | :unblock, _) | :publish(_) | :repost(_) => false
+  }
+}
+
 fn relate(edit state: State, user: Name, relation: Relation, other: Name) {
   if other == user { fail Rejection.yourself }
   if not state.has_account(other) { fail Rejection.no_such_user }

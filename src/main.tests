@@ -1,6 +1,8 @@
 // These tests run the real main on a simulated network, disk and clock.
 import tasks
-import server/scenarios { power_loss, send_sigterm, set_disk_fault, start, wait, write_bytes }
+import server/scenarios {
+  close, power_loss, send_sigterm, set_disk_fault, start, wait, write_bytes,
+}
 
 with scenarios
 
@@ -497,5 +499,33 @@ test "a quotation of a protected post reaches only its author's approved followe
     expect receive("friend")
       == "POST 1 ann protected quoted_in=2 :secret\nPOST 2 bob quotes=1 :look"
     expect receive("fan") == ""
+  })
+}
+
+// ## Limits
+
+test "an account that floods the server is slowed, and others aren't" {
+  with_server(() => {
+    sign_up(["ann", "bob"])
+    flood = "DELETE 1\n".repeat(1_100)
+    replies = write_bytes("ann", flood, 10s).bytes().utf8_lossy().lines()
+    expect replies[..1_000].all(line => line == "ERR no_such_post")
+    expect replies.last() == "ERR too_fast"
+    publish("bob", "POST hello", 1)
+
+    wait(1s)
+    publish("ann", "POST hello", 2)
+  })
+}
+
+test "one address can try to sign up only so often" {
+  set_time_limit(120s)
+  with_server(() => {
+    for _ in 0..1_000 {
+      expect send("client", "SIGNUP ann short") == "ERR weak_password"
+      close("client")
+    }
+
+    expect send("client", "SIGNUP ann {password}") == "ERR too_fast"
   })
 }

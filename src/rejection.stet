@@ -15,7 +15,8 @@ pub type Rejection =
   | yourself
   | blocked
   | not_a_follower
-  | too_deep     // The chain of quotations has too many authors.
+  | too_deep  // The chain of quotations has too many authors.
+  | too_fast
   | over_quota   // The account has as many of these as it may.
   | full         // The server has no room for more data.
   | try_later    // Nothing was done, and the same request may work later.

@@ -2,19 +2,24 @@
 import net
 import server/account
 import server/credentials
+import server/listener
+import server/rate
 import ./names { Name }
 import ./protocol { Greeting }
 import ./rejection { Rejection }
 import ./state { database }
 
-pub fn identify(socket: net.Conn, greeting: Greeting) -> Name fails Rejection {
+const sign_ups_per_address = rate.Rate { name: "sign-ups", n: 1_000, per: 24h }
+
+pub fn identify(connection: listener.Connection, greeting: Greeting) -> Name fails Rejection {
   match greeting {
-    :sign_up(name, password) => sign_up(name, password)
-    :log_in(name, password) => log_in(socket, name, password)
+    :sign_up(name, password) => sign_up(connection.source(), name, password)
+    :log_in(name, password) => log_in(connection.socket, name, password)
   }
 }
 
-fn sign_up(name: Name, password: Str) -> Name {
+fn sign_up(source: u64, name: Name, password: Str) -> Name {
+  if not rate.spend(sign_ups_per_address, "{source}", 1) { fail Rejection.too_fast }
   hash = account.check_and_hash(password, account.PasswordRules {}) catch failure {
     fail if failure.status == 400 { Rejection.weak_password } else { Rejection.try_later }
   }

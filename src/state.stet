@@ -11,13 +11,19 @@ import ./posts { Post, PostId }
 import ./rejection { Rejection }
 
 const max_accounts = 100_000
+const max_posts_per_account = 50_000
 
 data Account { password_hash: Text }
+data PostIndexes { author: store.Index<Name> }
+
+PostIndexes is store.Indexes<PostId, Post> {
+  fn add_keys(edit self, _id: PostId, post: Post) { @author.add(post.author) }
+}
 
 pub type State {
   accounts: store.Table<Name, Account> = store.Table(max_rows: max_accounts),
   pub graph: Graph = Graph(),
-  posts: store.Table<PostId, Post> = store.Table(),
+  posts: store.Table<PostId, Post, store.InMemory, PostIndexes> = store.Table(),
   last_post_number: Int = 0,
   pub readonly events: EventLog = EventLog(),
 }
@@ -75,6 +81,10 @@ pub fn State.readable_post(self, user: Name, id: PostId) -> Post {
 }
 
 pub fn State.publish(edit self, take post: Post) -> PostId {
+  if @posts.count_by(it => it.author, post.author) >= max_posts_per_account {
+    fail Rejection.over_quota
+  }
+
   @last_post_number += 1
   id = PostId(@last_post_number)
   @posts.insert(id, post)

@@ -27,3 +27,14 @@ test "a post can be added or deleted, but not edited or brought back" {
   expect not is_allowed(state => state.posts.put(PostId(1), by_ann("edited")))
   expect not is_allowed(state => state.posts.put(PostId(2), by_ann("deleted")))
 }
+
+test "an account can keep only so many posts, and deleting one makes room" {
+  var state = State.new()
+  for _ in 0..max_posts_per_account { _ = state.publish(by_ann("hello")) }
+
+  expect state.publish(by_ann("one too many")) fails :over_quota
+  _ = state.publish(Post { author: "bob", body: "hello" })
+
+  state.delete("ann", PostId(1))
+  _ = state.publish(by_ann("there's room"))
+}

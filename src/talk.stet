@@ -1,15 +1,18 @@
 // Handles one connection. A change gets its reply only once it's on disk.
 import net
 import server/listener
+import server/rate
 import ./commands
 import ./feed { Feed, FeedEnd }
 import ./names { Name }
-import ./protocol { Request }
+import ./protocol { Command, Request }
+import ./rejection { Rejection }
 import ./sign_in
 import ./state { database, State }
 
 const max_line_size = 4_096
 const batch_size = 16 << 10  // About the most that a session holds for a reader who has stalled.
+const commands_per_account = rate.Rate { name: "commands", n: 20, per: 1s, burst: 1_000 }
 
 pub const options: listener.Options = listener.Options {
   idle_timeout: 30s,
@@ -20,7 +23,7 @@ pub const options: listener.Options = listener.Options {
 pub fn handle_connection(edit connection: listener.Connection) {
   connection.mark_idle()  // A shutdown doesn't wait for a connection that is between requests.
   line = connection.read_line(max_line_size)
-  user = sign_in.identify(connection.socket, protocol.parse_greeting(line)) catch reason {
+  user = sign_in.identify(connection, protocol.parse_greeting(line)) catch reason {
     return connection.send(protocol.error_line(reason))
   }
 
@@ -86,14 +89,18 @@ fn respond(user: Name, request: Request) -> Text {
   match request {
     :ping | :quit => protocol.ok_line([])
     :query(query) => protocol.ok_line(commands.answer(database.state(), user, query))
-    :command(command) => {
-      words = state.change((next, _) => commands.run(edit next, user, command)) catch reason {
-        return protocol.error_line(reason)
-      }
-
-      protocol.ok_line(words)
+    :command(command) => protocol.ok_line(run_command(user, command)) catch reason {
+      protocol.error_line(reason)
     }
   }
+}
+
+fn run_command(user: Name, command: Command) -> List<Text> {
+  if not rate.spend(commands_per_account, user, 1) { fail Rejection.too_fast }
+  state.change((next, tx) => {
+    if commands.is_retraction(command) { tx.allow_when_full() }
+    commands.run(edit next, user, command)
+  })
 }
 
 // The listener calls this whenever a connection ends, unless handle_connection returned normally.
