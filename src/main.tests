@@ -507,9 +507,10 @@ test "a quotation of a protected post reaches only its author's approved followe
 test "an account that floods the server is slowed, and others aren't" {
   with_server(() => {
     sign_up(["ann", "bob"])
-    flood = "DELETE 1\n".repeat(1_100)
+    (request, reply) = each(("DELETE 1", "ERR no_such_post"), ("FOLLOWERS", "OK"))
+    flood = "{request}\n".repeat(1_100)
     replies = write_bytes("ann", flood, 10s).bytes().utf8_lossy().lines()
-    expect replies[..1_000].all(line => line == "ERR no_such_post")
+    expect replies[..1_000].all(line => line == reply)
     expect replies.last() == "ERR too_fast"
     publish("bob", "POST hello", 1)
 

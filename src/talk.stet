@@ -5,19 +5,20 @@ import server/rate
 import ./commands
 import ./feed { Feed, FeedEnd }
 import ./names { Name }
-import ./protocol { Command, Request }
+import ./protocol { Request }
 import ./rejection { Rejection }
 import ./sign_in
 import ./state { database, State }
 
 const max_line_size = 4_096
 const batch_size = 16 << 10  // About the most that a session holds for a reader who has stalled.
-const commands_per_account = rate.Rate { name: "commands", n: 20, per: 1s, burst: 1_000 }
+const requests_per_account = rate.Rate { name: "requests", n: 20, per: 1s, burst: 1_000 }
 
 pub const options: listener.Options = listener.Options {
   idle_timeout: 30s,
   request_read_timeout: 30s,
   shutdown_timeout: 4s,
+  memory_per_connection: 256 << 10,  // A typical session, which remembers a few thousand posts.
 }
 
 pub fn handle_connection(edit connection: listener.Connection) {
@@ -48,7 +49,11 @@ fn run_session(edit connection: listener.Connection, edit feed: Feed) {
       continue
     }
 
-    connection.send(respond(feed.reader, request))
+    reply = protocol.ok_line(respond(feed.reader, request)) catch reason {
+      protocol.error_line(reason)
+    }
+
+    connection.send(reply)
     if request is :quit { return }
   }
 }
@@ -85,22 +90,20 @@ fn fill_batch(edit lines: Text, edit feed: Feed, current: State) {
   }
 }
 
-fn respond(user: Name, request: Request) -> Text {
-  match request {
-    :ping | :quit => protocol.ok_line([])
-    :query(query) => protocol.ok_line(commands.answer(database.state(), user, query))
-    :command(command) => protocol.ok_line(run_command(user, command)) catch reason {
-      protocol.error_line(reason)
-    }
+// Returns the words that follow OK in the reply.
+fn respond(user: Name, request: Request) -> List<Text> {
+  if request is :query(_) | :command(_) and not rate.spend(requests_per_account, user, 1) {
+    fail Rejection.too_fast
   }
-}
 
-fn run_command(user: Name, command: Command) -> List<Text> {
-  if not rate.spend(commands_per_account, user, 1) { fail Rejection.too_fast }
-  state.change((next, tx) => {
-    if commands.is_retraction(command) { tx.allow_when_full() }
-    commands.run(edit next, user, command)
-  })
+  match request {
+    :ping | :quit => []
+    :query(query) => commands.answer(database.state(), user, query)
+    :command(command) => state.change((next, tx) => {
+      if commands.is_retraction(command) { tx.allow_when_full() }
+      commands.run(edit next, user, command)
+    })
+  }
 }
 
 // The listener calls this whenever a connection ends, unless handle_connection returned normally.
