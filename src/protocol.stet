@@ -25,7 +25,7 @@ pub data Draft { is_protected: Bool, kind: DraftKind, body: Body }
 pub type DraftKind = standalone | reply_to(PostId) | quote_of(PostId)
 
 pub fn parse_greeting(line: [u8]) -> Greeting {
-  (verb, arguments) = first_word(line.utf8() else fail Rejection.unknown_command)
+  (verb, arguments) = first_word(line.utf8() else fail Rejection.bad_text)
   (name, password) = first_word(arguments)
   match verb {
     "SIGNUP" => :sign_up(parse_name(name), password)
@@ -35,7 +35,7 @@ pub fn parse_greeting(line: [u8]) -> Greeting {
 }
 
 pub fn parse_request(line: [u8]) -> Request {
-  text = line.utf8() else fail Rejection.unknown_command
+  text = line.utf8() else fail Rejection.bad_text
   (verb, arguments) = first_word(text)
   match verb {
     "PING" => without_arguments(:ping, arguments)
@@ -98,6 +98,7 @@ expect parse_request("POST {"x".repeat(2_001)}") fails :bad_text
 expect parse_request("REPLY 1") fails :bad_text
 expect parse_request("REPLY hello") fails :bad_id
 expect parse_request("POST  ") fails :bad_text
+expect parse_request(concat(["POST caf", [0xe9]])) fails :bad_text
 expect parse_request("POST hi\rPOST 9 ann :forged") fails :bad_text
 
 // ## To a client
