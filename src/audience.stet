@@ -3,8 +3,50 @@ import ./graph { Graph }
 import ./names { Name }
 import ./posts { Party, Post }
 
+// ## The rules, for claims
+
+// No block stands between the reader and anyone whose restrictions the post carries.
+pub spec fn respects_blocks(graph: Graph, reader: Name, post: Post) -> Bool {
+  every party: Party {
+    if post.carries(party) {
+      not graph.has_block(reader, party.name) and not graph.has_block(party.name, reader)
+    }
+  }
+}
+
+// Everyone else whose protection the post carries has approved the reader.
+pub spec fn respects_protection(graph: Graph, reader: Name, post: Post) -> Bool {
+  every party: Party {
+    if post.carries(party) and party.is_protected and party.name != reader {
+      graph.has_approval(reader, party.name)
+    }
+  }
+}
+
+pub spec fn is_permitted(graph: Graph, reader: Name, post: Post) -> Bool {
+  respects_blocks(graph, reader, post) and respects_protection(graph, reader, post)
+}
+
+pub spec fn wants_post(graph: Graph, reader: Name, post: Post) -> Bool {
+  if reader == post.author { return true }
+  graph.has_follow(reader, post.author) and match post.link {
+    :reply_to(_, answered) => reader == answered.name or graph.has_follow(reader, answered.name)
+    :standalone | :quote_of(_, _) => true
+  }
+}
+
+pub spec fn wants_reposts(graph: Graph, reader: Name, reposter: Name) -> Bool {
+  (reader == reposter or graph.has_follow(reader, reposter))
+    and not graph.has_block(reader, reposter)
+    and not graph.has_block(reposter, reader)
+}
+
+// ## The decisions
+
 // Whether the post's restrictions let this reader have it, by whatever route it comes.
 pub fn may_read(graph: Graph, reader: Name, post: Post) -> Bool {
+  claim result == is_permitted(graph, reader, post)
+
   post.parties().all(party => allows(graph, party, reader))
 }
 
@@ -15,6 +57,8 @@ fn allows(graph: Graph, party: Party, reader: Name) -> Bool {
 
 // Whether a new post is meant for this reader.
 pub fn is_addressed_to(graph: Graph, reader: Name, post: Post) -> Bool {
+  claim result == (wants_post(graph, reader, post) and is_permitted(graph, reader, post))
+
   if not graph.is_following(reader, post.author) { return false }
   if post.link is :reply_to(_, party)
       and reader != post.author
@@ -27,6 +71,8 @@ pub fn is_addressed_to(graph: Graph, reader: Name, post: Post) -> Bool {
 
 // Whether a repost is meant for this reader.
 pub fn is_passed_on_to(graph: Graph, reader: Name, reposter: Name, post: Post) -> Bool {
+  claim result == (wants_reposts(graph, reader, reposter) and is_permitted(graph, reader, post))
+
   graph.is_following(reader, reposter)
     and not graph.is_blocked(reader, reposter)
     and may_read(graph, reader, post)

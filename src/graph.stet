@@ -28,6 +28,20 @@ pub Graph is store.Tables
 
 pub fn Graph.new() -> Graph { Graph {} }
 
+// ## What's stored, for claims
+
+pub spec fn Graph.has_follow(self, follower: Name, author: Name) -> Bool {
+  @follows.row((follower, author)) is not none
+}
+
+pub spec fn Graph.has_approval(self, follower: Name, author: Name) -> Bool {
+  @follows.row((follower, author)) is some(follow) and follow.is_approved
+}
+
+pub spec fn Graph.has_block(self, blocker: Name, target: Name) -> Bool {
+  @blocks.row((blocker, target)) is not none
+}
+
 // ## Following
 
 // Everyone counts as following themselves.

@@ -31,8 +31,16 @@ pub data Post { author: Name, is_protected: Bool = false, link: Link = :standalo
 
 pub fn Post.own_party(self) -> Party { Party { name: @author, is_protected: @is_protected } }
 
+pub spec fn Post.carries(self, party: Party) -> Bool {
+  (party.name == @author and party.is_protected == @is_protected)
+    or (@link is :reply_to(_, answered) and party == answered)
+    or (@link is :quote_of(_, quoted) and quoted.has(party))
+}
+
 // Everyone who has a say in who reads this post.
 pub fn Post.parties(self) -> List<Party> {
+  claim every party: Party { result.has(party) == @carries(party) }
+
   match @link {
     :standalone => [@own_party()]
     :reply_to(_, party) => [@own_party(), party]
