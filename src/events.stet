@@ -25,5 +25,7 @@ pub fn EventLog.add(edit self, take event: Event) {
   @end += 1
 }
 
+pub spec fn EventLog.row(self, position: Int) -> Event? { @recent.row(position) }
+
 // Returns none if the event has been forgotten, or hasn't happened yet.
 pub fn EventLog.at(self, position: Int) -> Event? { @recent.get(position) }

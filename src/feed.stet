@@ -2,6 +2,7 @@
 // judges an event just before sending it. So a slow reader holds nobody up, and has no queue in
 // which a post could wait after it has stopped being theirs to see.
 import ./audience
+import ./events { Event }
 import ./names { Name }
 import ./posts { Post, PostId }
 import ./state { State }
@@ -27,11 +28,107 @@ pub type Feed {
 }
 
 // A feed starts from now.
-pub fn Feed.new(reader: Name, state: State) -> Feed { Feed { reader, position: state.events.end } }
+pub fn Feed.new(reader: Name, state: State) -> Feed {
+  claim result.reader == reader
+    and result.position == state.events.end
+    and result.received.is_empty()
+
+  Feed { reader, position: state.events.end }
+}
+
+spec fn shows(notice: Notice, id: PostId) -> Bool { notice is :post(shown, _, _) and shown == id }
+spec fn withdraws(notice: Notice, id: PostId) -> Bool { notice is :withdrawal(gone) and gone == id }
+
+// Whether the event brings this post itself to a reader who hasn't had it.
+spec fn Feed.is_brought(self, state: State, event: Event, id: PostId) -> Bool {
+  post = state.stored_post(id) else return false
+  is_wanted = match event {
+    :published(published) => published == id and audience.wants_post(state.graph, @reader, post)
+    :reposted(reposted, by) => reposted == id and audience.wants_reposts(state.graph, @reader, by)
+    :deleted(_) => false
+  }
+
+  is_wanted and @is_new_and_permitted(state, id)
+}
+
+// Whether it brings a quotation of this post, and so the post too.
+spec fn Feed.is_brought_along(self, state: State, event: Event, id: PostId) -> Bool {
+  quotation = match event {
+    :published(published) => published
+    :reposted(reposted, _) => reposted
+    :deleted(_) => return false
+  }
+
+  @is_brought(state, event, quotation)
+    and state.stored_post(quotation)?.link is some(:quote_of(quoted, _))
+    and quoted == id
+    and @is_new_and_permitted(state, id)
+}
+
+spec fn Feed.is_new_and_permitted(self, state: State, id: PostId) -> Bool {
+  not @received.has(id)
+    and state.stored_post(id) is some(post)
+    and audience.is_permitted(state.graph, @reader, post)
+}
 
 // Moves past one event, and returns what the reader is to be sent because of it.
 pub fn Feed.advance(edit self, state: State) -> List<Notice> fails FeedEnd {
   require @position < state.events.end
+
+  spec before = old self
+  spec next_event = state.events.row(before.position)
+
+  claim @reader == before.reader
+  claim fails == (next_event is none or before.received.size >= max_received)
+  claim if fails { identical(self, before) } else { @position == before.position + 1 }
+
+  // Whatever the event, nothing is sent that's deleted, across a block, or without approval.
+  claim if succeeds {
+    every notice in result {
+      if notice is :post(id, post, _) {
+        state.stored_post(id) == post
+          and audience.respects_blocks(state.graph, @reader, post)
+          and audience.respects_protection(state.graph, @reader, post)
+      }
+    }
+  }
+
+  // The reader is sent one copy of each post that's due, and nothing else.
+  claim if succeeds and next_event is some(event) {
+    every id: PostId {
+      result.count(notice => shows(notice, id))
+        == if before.is_brought(state, event, id) or before.is_brought_along(state, event, id) {
+          1
+        } else {
+          0
+        }
+    }
+  }
+
+  // A deleted post is withdrawn if, and only if, this session has it on show.
+  claim if succeeds {
+    every id: PostId {
+      result.count(notice => withdraws(notice, id))
+        == if next_event == some(:deleted(id)) and before.received.get(id) == some(:shown) {
+          1
+        } else {
+          0
+        }
+    }
+  }
+
+  // The feed remembers just what it has sent, and never forgets. So nothing is sent twice.
+  claim if succeeds {
+    every id: PostId {
+      if result.any(notice => shows(notice, id)) {
+        not before.received.has(id) and @received.get(id) == some(:shown)
+      } else if result.any(notice => withdraws(notice, id)) {
+        @received.get(id) == some(:withdrawn)
+      } else {
+        @received.get(id) == before.received.get(id)
+      }
+    }
+  }
 
   event = state.events.at(@position) else fail FeedEnd.too_slow
   if @received.size >= max_received { fail FeedEnd.session_full }

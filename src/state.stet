@@ -71,6 +71,8 @@ pub fn State.password_hash(self, name: Name) -> Text? { @accounts.get(name)?.pas
 
 // ## Posts
 
+pub spec fn State.stored_post(self, id: PostId) -> Post? { @posts.row(id) }
+
 pub fn State.post(self, id: PostId) -> Post? { @posts.get(id) }
 
 // A post that the user may not read is refused just as a missing one is.
