@@ -1,7 +1,8 @@
 // Carries out a signed-in user's requests. Nothing here waits. A command edits a draft of the
 // State, which is discarded if the command is refused.
+import ./audience
 import ./names { Name }
-import ./posts { Link, Post }
+import ./posts { Link, Party, Post, PostId }
 import ./protocol { Command, Draft, Query, Relation }
 import ./rejection { Rejection }
 import ./state { State }
@@ -20,6 +21,73 @@ pub fn answer(state: State, user: Name, query: Query) -> List<Text> {
 
 // Returns the words that follow OK in the reply.
 pub fn run(edit state: State, user: Name, command: Command) -> List<Text> {
+  spec before = old state
+
+  // A block is made or lifted only by its owner's command.
+  claim if succeeds {
+    every blocker: Name, target: Name {
+      state.graph.has_block(blocker, target)
+        == if blocker == user and command == :relate(:block, target) {
+          true
+        } else if blocker == user and command == :relate(:unblock, target) {
+          false
+        } else {
+          before.graph.has_block(blocker, target)
+        }
+    }
+  }
+
+  // Only a reader can start their follow, and only an author can approve it.
+  claim every reader: Name, author: Name {
+    if state.graph.has_follow(reader, author) and not before.graph.has_follow(reader, author) {
+      user == reader and command == :relate(:follow, author)
+    }
+  }
+
+  claim every reader: Name, author: Name {
+    if state.graph.has_approval(reader, author) and not before.graph.has_approval(reader, author) {
+      user == author and command == :relate(:approve, reader)
+    }
+  }
+
+  claim if succeeds and command is :relate(:unapprove, reader) {
+    not state.graph.has_approval(reader, user)
+  }
+
+  // A post is added only as its author wrote it, and otherwise changes only if they delete it.
+  claim every id: PostId {
+    match (before.stored_post(id), state.stored_post(id)) {
+      (none, none) => true
+      (none, some(post)) => command is :publish(draft) and is_as_drafted(before, user, draft, post)
+      (some(post), none) => post.author == user and command == :delete(id)
+      (some(post), some(kept)) => kept == post
+    }
+  }
+
+  // An author's deletion always works.
+  claim if command is :delete(id) and before.stored_post(id) is some(post) and post.author == user {
+    succeeds and state.stored_post(id) is none
+  }
+
+  // The feeds are told of each post, repost and deletion, and of nothing else.
+  claim if succeeds {
+    state.events.end == before.events.end + if command is :relate(_, _) { 0 } else { 1 }
+  }
+
+  claim if succeeds and command is not :relate(_, _) {
+    match state.events.row(before.events.end) {
+      some(:published(id)) => command is :publish(_)
+        and before.stored_post(id) is none
+        and state.stored_post(id) is not none
+      some(:reposted(id, by)) => command == :repost(id)
+        and by == user
+        and before.stored_post(id) is some(post)
+        and audience.is_permitted(before.graph, user, post)
+      some(:deleted(id)) => command == :delete(id) and state.stored_post(id) is none
+      none => false
+    }
+  }
+
   match command {
     :relate(relation, other) => relate(edit state, user, relation, other)
     :publish(draft) => return ["{state.publish(compose(state, user, draft))}"]
@@ -51,7 +119,31 @@ fn relate(edit state: State, user: Name, relation: Relation, other: Name) {
   }
 }
 
+// A reply or a quotation is of a post that its author may read, and carries that post's
+// restrictions.
+spec fn is_as_drafted(state: State, author: Name, draft: Draft, post: Post) -> Bool {
+  is_linked = match draft.kind {
+    :standalone => post.link is :standalone
+    :reply_to(id) => state.stored_post(id) is some(parent)
+      and audience.is_permitted(state.graph, author, parent)
+      and post.link
+        == :reply_to(id, Party { name: parent.author, is_protected: parent.is_protected })
+    :quote_of(id) => state.stored_post(id) is some(quoted)
+      and audience.is_permitted(state.graph, author, quoted)
+      and post.link is :quote_of(linked, parties)
+      and linked == id
+      and every party: Party { parties.has(party) == quoted.carries(party) }
+  }
+
+  is_linked
+    and post.author == author
+    and post.is_protected == draft.is_protected
+    and post.body == draft.body
+}
+
 fn compose(state: State, author: Name, draft: Draft) -> Post {
+  claim if succeeds { is_as_drafted(state, author, draft, result) }
+
   link: Link = match draft.kind {
     :standalone => :standalone
     :reply_to(id) => :reply_to(id, state.readable_post(author, id).own_party())
