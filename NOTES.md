@@ -17,3 +17,18 @@ SPEC.md leaves these open. Each has the answer that the program gives.
 5. When a post is deleted, it's withdrawn from every connected reader who was shown it, and from nobody else.
 6. Nobody else can post as me, delete my posts, approve my followers or lift my blocks.
 7. What the server has confirmed, such as a block or a deletion, still holds after a crash.
+
+## Other rules that a user would notice
+- A reply to a request comes after the pushes for all that happened before the request was read, and before the push that it causes. So PING tells a client that it's up to date.
+- All sessions get events in the same order.
+- A post's audience is judged as it's about to be sent to each session. A reader who has fallen behind gets it by the follows, approvals and blocks of that moment, and doesn't get it at all if it has been deleted.
+- Blocking, unfollowing or ending an approval doesn't withdraw what a reader was already shown. A later deletion still does.
+- An approved follower can be sent an older protected post, through a repost or a quotation.
+- A post that you may not read, or someone else's post that you try to delete, gets `ERR no_such_post`, as a missing one does. Following someone across a block gets `ERR blocked`.
+- You can reply to, repost or quote any post that you may read, even if this session wasn't shown it.
+- A repost isn't kept, and can't be undone. Repeating it reaches just the sessions that haven't had the post.
+- Deleting a post leaves its replies and quotations, which keep its restrictions.
+- A quotation brings only the post that it quotes, and not the rest of a chain.
+- `protected` on a line marks the author's own choice. A reply or a quotation without it may still be restricted by the post that it refers to.
+- Repeating a follow, an approval or a block, or undoing a follow or a block that isn't there, gets `OK`.
+- Deleting, blocking, unfollowing and ending an approval may use the store's reserve when the server is otherwise full.
