@@ -31,4 +31,4 @@ SPEC.md leaves these open. Each has the answer that the program gives.
 - A quotation brings only the post that it quotes, and not the rest of a chain.
 - `protected` on a line marks the author's own choice. A reply or a quotation without it may still be restricted by the post that it refers to.
 - Repeating a follow, an approval or a block, or undoing a follow or a block that isn't there, gets `OK`.
-- Deleting, blocking, unfollowing and ending an approval may use the store's reserve when the server is otherwise full.
+- Deleting, blocking, unfollowing and ending an approval may use the store's reserve, while it lasts, when the disk or the memory is otherwise full. With a memory limit under 112 MB, nobody can sign in once it's full.

@@ -1,7 +1,7 @@
 // These tests run the real main on a simulated network, disk and clock.
 import tasks
 import server/scenarios {
-  close, power_loss, send_sigterm, set_disk_fault, start, wait, write_bytes,
+  close, main_host, power_loss, send_sigterm, set_disk_fault, start, wait, write_bytes,
 }
 
 with scenarios
@@ -528,5 +528,42 @@ test "one address can try to sign up only so often" {
     }
 
     expect send("client", "SIGNUP ann {password}") == "ERR too_fast"
+  })
+}
+
+// ## A server in trouble
+
+// Unlike the fault `:full`, this leaves the store's reserve usable.
+fn set_free_disk_space(bytes: Int) {
+  main_host().edit_disk(disk => { disk.free_bytes = bytes })
+}
+
+test "on a full disk nothing can be added, but anything can be taken back, and that is saved" {
+  with_server(() => {
+    sign_up(["ann", "bob", "cat", "dan"])
+    confirm("bob", ["FOLLOW ann"])
+    confirm("cat", ["FOLLOW ann"])
+    confirm("ann", ["APPROVE bob", "FOLLOW cat"])
+    publish("ann", "POST oops", 1)
+
+    set_free_disk_space(0)
+    for line in ["POST more", "REPOST 1", "FOLLOW bob", "APPROVE cat"] {
+      expect send("ann", line) == "ERR full"
+    }
+
+    expect send("eve", "SIGNUP eve {password}") == "ERR full"
+    log_in("phone", "ann")
+    confirm("phone", ["DELETE 1", "UNAPPROVE bob", "UNFOLLOW cat", "BLOCK dan"])
+    expect receive("bob") == "POST 1 ann :oops\nWITHDRAW 1"
+    expect send("phone", "POST more") == "ERR full"
+
+    power_loss()
+    set_free_disk_space(1 << 30)
+    start([])
+    log_in("tablet", "ann")
+    expect send("tablet", "REPOST 1") == "ERR no_such_post"
+    expect send("tablet", "APPROVED") == "OK" and send("tablet", "FOLLOWING") == "OK"
+    expect send("tablet", "BLOCKS") == "OK dan"
+    publish("tablet", "POST there's room", 2)
   })
 }

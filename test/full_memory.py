@@ -1,0 +1,37 @@
+#!/usr/bin/env python3
+# Fills the built server's memory, which no scene can do, and checks that users can still sign in
+# and take things back.
+import asyncio
+
+from harness import LARGEST, Client, run_checks
+
+
+async def retractions_use_the_reserve():
+    names = [f"author_{n}" for n in range(80)]
+    authors = [await Client.open("SIGNUP", name) for name in names]
+    ann = await Client.open("SIGNUP", "ann")
+    bob = await Client.open("SIGNUP", "bob")
+    await bob.confirm("FOLLOW ann")
+    await ann.run(["APPROVE bob", "FOLLOW bob", "POST oops"])
+
+    # An account stays under its limit of 1,000 requests in a burst.
+    for _ in range(9):
+        floods = await asyncio.gather(*(each.ask([f"POST {LARGEST}"] * 100) for each in authors))
+        refusals = {reply for flood in floods for reply in flood if not reply.startswith("OK ")}
+        if refusals:
+            break
+    assert refusals == {"ERR full"}, refusals
+
+    # These add thousands of rows, so they can't all fit in what the last post left.
+    blocks = [[f"BLOCK {other}" for other in names if other != name] for name in names]
+    await asyncio.gather(*map(Client.run, authors, blocks))
+
+    phone = await Client.open("LOGIN", "ann")
+    assert await phone.ask([f"POST {LARGEST}"]) == ["ERR full"]
+    await phone.confirm("DELETE 1", "UNAPPROVE bob", "UNFOLLOW bob", "BLOCK author_0")
+    assert await phone.ask(["APPROVED", "FOLLOWING", "BLOCKS"]) == ["OK", "OK", "OK author_0"]
+    await bob.expect(["POST 1 ann :oops", "WITHDRAW 1"])
+
+
+# With much less, the server sets no memory aside for signing in.
+run_checks([retractions_use_the_reserve], STET_MEMORY="128M")

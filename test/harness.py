@@ -1,0 +1,68 @@
+# What the scripts in this folder share. The test runner sets PROGRAM and PORT.
+import asyncio
+import os
+import resource
+import subprocess
+import time
+
+PORT = int(os.environ["PORT"])
+LARGEST = "x" * 2000
+
+
+class Client:
+    @staticmethod
+    async def open(verb, name):
+        client = Client()
+        client.reader, client.writer = await asyncio.open_connection("127.0.0.1", PORT)
+        await client.confirm(f"{verb} {name} correct horse")
+        return client
+
+    def send(self, lines):
+        self.writer.write("".join(f"{line}\n" for line in lines).encode())
+
+    async def line(self):
+        return (await self.reader.readline()).decode().rstrip("\n")
+
+    async def expect(self, lines):
+        for wanted in lines:
+            got = await self.line()
+            assert got == wanted, f"expected {wanted[:60]!r}, but got {got[:60]!r}"
+
+    async def confirm(self, *lines):
+        self.send(lines)
+        await self.expect(["OK"] * len(lines))
+
+    # Sends the lines all at once, and returns their replies, ignoring pushes.
+    async def ask(self, lines):
+        self.send(lines)
+        replies = []
+        for _ in lines:
+            while (line := await self.line()).startswith(("POST ", "WITHDRAW ")):
+                pass
+            replies.append(line)
+        return replies
+
+    async def run(self, lines):
+        for reply in await self.ask(lines):
+            assert reply.startswith("OK"), reply
+
+
+# Starts the built server with these environment variables, and runs each check against it in turn.
+def run_checks(checks, **settings):
+    async def run_all():
+        for check in checks:
+            began = time.monotonic()
+            await asyncio.wait_for(check(), 240)
+            print(f"{check.__name__}: {time.monotonic() - began:.1f} s")
+
+    _, most_files = resource.getrlimit(resource.RLIMIT_NOFILE)
+    resource.setrlimit(resource.RLIMIT_NOFILE, (min(most_files, 16384), most_files))
+    command = [os.environ["PROGRAM"], "--listen", f"127.0.0.1:{PORT}"]
+    server = subprocess.Popen(command, stdout=subprocess.PIPE, env=os.environ | settings)
+    try:
+        assert server.stdout.readline().startswith(b"listening"), "the server didn't start"
+        asyncio.run(run_all())
+        server.terminate()
+        assert server.wait(30) == 0, "the server didn't stop cleanly"
+    finally:
+        server.kill()
