@@ -53,6 +53,7 @@ A post that's marked `quoted_in` comes just before the quotation that it belongs
 |-|-|
 | A name | 1 to 30 of `a`-`z`, `0`-`9` and `_` |
 | A password | At least 8 characters, and not a common one |
+| Wrong passwords | 5 for one account from one address. LOGIN then gets `ERR try_later`, even with the right password, apart from one try every 1.5 seconds. After about 30 wrong ones, it's one every 30 seconds. Open sessions aren't affected |
 | A post's text | 2,000 bytes, not blank, with no control characters or marks that change the text's direction |
 | A line | 4,096 bytes. The first has to come within 30 seconds |
 | An account | 50,000 posts, 10,000 follows and 10,000 blocks. Bursts of 1,000 requests, and then 20 a second |

@@ -86,6 +86,60 @@ test "only the right password signs in" {
   })
 }
 
+// Tries to sign in on a new connection, and returns the reply.
+fn try_password(name: Str, guess: Str) -> Text {
+  reply = send("guesser", "LOGIN {name} {guess}")
+  close("guesser")
+  reply
+}
+
+test "after five wrong passwords, even the right one has to wait, but only for that account" {
+  with_server(() => {
+    sign_up(["ann", "bob"])
+
+    // The server remembers a recent sign-in, and that mustn't give a guesser a way round.
+    if each(false, true) { log_in("phone", "ann") }
+    for n in 0..5 { expect try_password("ann", "guess {n}") == "ERR bad_login" }
+
+    expect try_password("ann", password) == "ERR try_later"
+    expect try_password("bob", password) == "OK"
+    expect send("ann", "PING") == "OK"
+    wait(1500ms)
+    expect try_password("ann", password) == "OK"
+  })
+}
+
+test "a guesser who keeps on gets one try every 30 seconds" {
+  with_server(() => {
+    sign_up(["ann"])
+    var judged = List<Moment>()
+    for n in 0..300 {
+      reply = try_password("ann", "guess {n}")
+      if reply == "ERR bad_login" {
+        judged.push(Clock.now())
+      } else {
+        expect reply == "ERR try_later"
+      }
+
+      wait(900ms)
+    }
+
+    // It asked about once a second for five minutes, so each gap is seen to within a second.
+    expect judged.size == 39
+    for n in 33..39 { expect 29s < judged[n] - judged[n - 1] < 31s }
+  })
+}
+
+test "of many passwords that are tried at once, only five are judged" {
+  with_server(() => {
+    sign_up(["ann"])
+    replies =
+      simulate(only: [], () => tasks.map_index(8, n => send("guesser-{n}", "LOGIN ann guess {n}")))
+    expect replies.count(reply => reply == "ERR bad_login") == 5
+    expect replies.count(reply => reply == "ERR try_later") == 3
+  })
+}
+
 test "a connection that doesn't sign in is closed, and its later lines aren't run" {
   with_server(() => {
     reply = write_bytes("stranger", "PING\nSIGNUP ann {password}\n", 10s)
