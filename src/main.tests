@@ -621,3 +621,55 @@ test "on a full disk nothing can be added, but anything can be taken back, and t
     publish("tablet", "POST there's room", 2)
   })
 }
+
+test "a post whose sync fails is unconfirmed and isn't pushed, and the server carries on" {
+  with_server(() => {
+    sign_up(["ann", "bob"])
+    confirm("bob", ["FOLLOW ann"])
+    set_disk_fault(:error)
+    expect send("ann", "POST in doubt") == "ERR unconfirmed"
+    expect send("cat", "SIGNUP cat {password}") == "ERR try_later"
+
+    set_disk_fault(:ok)
+    wait(10s)
+    expect receive("bob") == ""
+    publish("ann", "POST certain", 1)
+    expect receive("bob") == "POST 1 ann :certain"
+
+    // The post in doubt doesn't come back in place of the one that readers know by this id.
+    power_loss()
+    start([])
+    log_in("phone", "ann")
+    expect send("phone", "REPOST 1") == "OK\nPOST 1 ann reposted_by=ann :certain"
+    publish("phone", "POST next", 2)
+  })
+}
+
+// This runs many times, each with a different fault inside `simulate`.
+test "whatever fails, OK means done, and any ERR but unconfirmed means not done" {
+  with_server(() => {
+    sign_up(["ann", "bob"])
+    confirm("bob", ["FOLLOW ann"])
+    confirm("ann", ["APPROVE bob", "FOLLOW bob"])
+    expect send("ann", "POST one") == "OK 1\nPOST 1 ann :one"
+    (request, question, if_done, if_not_done) = each(
+      ("DELETE 1", "REPOST 1", "ERR no_such_post", "OK"),
+      ("POST two", "REPOST 2", "OK", "ERR no_such_post"),
+      ("UNAPPROVE bob", "APPROVED", "OK", "OK bob"),
+      ("UNFOLLOW bob", "FOLLOWING", "OK", "OK bob"),
+    )
+    reply = simulate(() => send("ann", request))
+
+    power_loss()
+    start([])
+    log_in("phone", "ann")
+    answer = send("phone", question).lines()[0]
+    if reply.starts_with("OK") {
+      expect answer == if_done
+    } else if reply is "" | "ERR unconfirmed" {
+      expect answer == if_done or answer == if_not_done
+    } else {
+      expect answer == if_not_done
+    }
+  })
+}
