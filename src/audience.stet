@@ -47,6 +47,15 @@ pub spec fn wants_reposts(graph: Graph, reader: Name, reposter: Name) -> Bool {
 pub fn may_read(graph: Graph, reader: Name, post: Post) -> Bool {
   claim result == is_permitted(graph, reader, post)
 
+  // Whatever else a post carries, its own author's blocks and protection hold.
+  claim if graph.has_block(reader, post.author) or graph.has_block(post.author, reader) {
+    not result
+  }
+
+  claim if result and post.is_protected and reader != post.author {
+    graph.has_approval(reader, post.author)
+  }
+
   post.parties().all(party => allows(graph, party, reader))
 }
 

@@ -37,22 +37,40 @@ pub fn run(edit state: State, user: Name, command: Command) -> List<Text> {
     }
   }
 
-  // Only a reader can start their follow, and only an author can approve it.
-  claim every reader: Name, author: Name {
-    if state.graph.has_follow(reader, author) and not before.graph.has_follow(reader, author) {
-      user == reader and command == :relate(:follow, author)
+  // Only a reader can start their follow. It lasts until they end it, or either blocks the other.
+  claim if succeeds {
+    every reader: Name, author: Name {
+      state.graph.has_follow(reader, author)
+        == if user == reader and command == :relate(:follow, author) {
+          true
+        } else {
+          before.graph.has_follow(reader, author) and not ends_follow(user, command, reader, author)
+        }
     }
   }
 
-  claim every reader: Name, author: Name {
-    if state.graph.has_approval(reader, author) and not before.graph.has_approval(reader, author) {
-      user == author and command == :relate(:approve, reader)
+  // Only an author can approve a follower. That lasts until they end it, or the follow ends.
+  claim if succeeds {
+    every reader: Name, author: Name {
+      state.graph.has_approval(reader, author)
+        == if user == author and command == :relate(:approve, reader) {
+          true
+        } else if user == author and command == :relate(:unapprove, reader) {
+          false
+        } else {
+          before.graph.has_approval(reader, author)
+            and not ends_follow(user, command, reader, author)
+        }
     }
   }
 
-  claim if succeeds and command is :relate(:unapprove, reader) {
-    not state.graph.has_approval(reader, user)
+  // After a block, neither is approved by the other, so lifting it lets no protected post through.
+  claim if succeeds and command is :relate(:block, other) {
+    not state.graph.has_approval(user, other) and not state.graph.has_approval(other, user)
   }
+
+  // A refused command changes nothing, even before its draft is discarded.
+  claim if fails { identical(state, before) }
 
   // A post is added only as its author wrote it, and otherwise changes only if they delete it.
   claim every id: PostId {
@@ -117,6 +135,12 @@ fn relate(edit state: State, user: Name, relation: Relation, other: Name) {
     :block => state.graph.block(user, other)
     :unblock => state.graph.unblock(user, other)
   }
+}
+
+spec fn ends_follow(user: Name, command: Command, reader: Name, author: Name) -> Bool {
+  (user == reader and command == :relate(:unfollow, author))
+    or (user == reader and command == :relate(:block, author))
+    or (user == author and command == :relate(:block, reader))
 }
 
 // A reply or a quotation is of a post that its author may read, and carries that post's

@@ -97,9 +97,11 @@ pub fn Graph.blocked_by(self, blocker: Name) -> List<Name> {
 }
 
 pub fn Graph.block(edit self, blocker: Name, target: Name) {
-  if @blocks.has((blocker, target)) { return }
-  if @blocks.count_under(blocker) >= max_blocks { fail Rejection.over_quota }
-  @blocks.insert((blocker, target), Block {})
+  if not @blocks.has((blocker, target)) {
+    if @blocks.count_under(blocker) >= max_blocks { fail Rejection.over_quota }
+    @blocks.insert((blocker, target), Block {})
+  }
+
   @unfollow(blocker, target)
   @unfollow(target, blocker)
 }
