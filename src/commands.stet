@@ -4,6 +4,7 @@ import ./audience
 import ./names { Name }
 import ./posts { Link, Party, Post, PostId }
 import ./protocol { Command, Draft, Query, Relation }
+import ./refusals
 import ./rejection { Rejection }
 import ./state { State }
 
@@ -22,6 +23,12 @@ pub fn answer(state: State, user: Name, query: Query) -> List<Text> {
 // Returns the words that follow OK in the reply.
 pub fn run(edit state: State, user: Name, command: Command) -> List<Text> {
   spec before = old state
+
+  // A command is accepted unless there's a reason to refuse it, and then that reason is given.
+  claim match refusals.reason(before, user, command) {
+    none => succeeds
+    some(reason) => fails reason
+  }
 
   // A block is made or lifted only by its owner's command.
   claim if succeeds {

@@ -42,6 +42,10 @@ pub spec fn Graph.has_block(self, blocker: Name, target: Name) -> Bool {
   @blocks.row((blocker, target)) is not none
 }
 
+pub spec fn Graph.follow_count(self, follower: Name) -> Int { @follows.count_in(:under(follower)) }
+
+pub spec fn Graph.block_count(self, blocker: Name) -> Int { @blocks.count_in(:under(blocker)) }
+
 // ## Following
 
 // Everyone counts as following themselves.

@@ -65,6 +65,8 @@ pub fn State.add_account(edit self, name: Name, password_hash: Str) {
   @accounts.insert(name, Account { password_hash })
 }
 
+pub spec fn State.is_signed_up(self, name: Name) -> Bool { @accounts.row(name) is not none }
+
 pub fn State.has_account(self, name: Name) -> Bool { @accounts.has(name) }
 
 pub fn State.password_hash(self, name: Name) -> Text? { @accounts.get(name)?.password_hash }
@@ -72,6 +74,10 @@ pub fn State.password_hash(self, name: Name) -> Text? { @accounts.get(name)?.pas
 // ## Posts
 
 pub spec fn State.stored_post(self, id: PostId) -> Post? { @posts.row(id) }
+
+pub spec fn State.post_count(self, author: Name) -> Int {
+  @posts.rows_with(it => it.author, author).size()
+}
 
 pub fn State.post(self, id: PostId) -> Post? { @posts.get(id) }
 
