@@ -1,6 +1,7 @@
 // Carries out a signed-in user's requests. Nothing here waits. A command edits a draft of the
 // State, which is discarded if the command is refused.
 import ./audience
+import ./graph { Graph }
 import ./names { Name }
 import ./posts { Link, Party, Post, PostId }
 import ./protocol { Command, Draft, Query, Relation }
@@ -10,6 +11,14 @@ import ./state { State }
 
 // Returns the words that follow OK in the reply.
 pub fn answer(state: State, user: Name, query: Query) -> List<Text> {
+  // A listing has just the asker's own relations, all of them, in order and once each.
+  claim every name: Name {
+    result.has(name) == is_listed(state.graph, user, query, name)
+  }
+
+  claim every word in result { Name.of(word) is not none }
+  claim every i in 1..result.size { result[i - 1] < result[i] }
+
   names = match query {
     :following => state.graph.following(user)
     :followers => state.graph.followers(user)
@@ -18,6 +27,15 @@ pub fn answer(state: State, user: Name, query: Query) -> List<Text> {
   }
 
   names.map(name => "{name}")
+}
+
+spec fn is_listed(graph: Graph, user: Name, query: Query, name: Name) -> Bool {
+  match query {
+    :following => graph.has_follow(user, name)
+    :followers => graph.has_follow(name, user)
+    :approved => graph.has_approval(name, user)
+    :blocks => graph.has_block(user, name)
+  }
 }
 
 // Returns the words that follow OK in the reply.

@@ -54,10 +54,16 @@ pub fn Graph.is_following(self, follower: Name, author: Name) -> Bool {
 }
 
 pub fn Graph.following(self, follower: Name) -> List<Name> {
+  claim every name: Name { result.has(name) == @has_follow(follower, name) }
+  claim every i in 1..result.size { result[i - 1] < result[i] }
+
   @follows.all().under(follower).keys().map(key => key.1)
 }
 
 pub fn Graph.followers(self, author: Name) -> List<Name> {
+  claim every name: Name { result.has(name) == @has_follow(name, author) }
+  claim every i in 1..result.size { result[i - 1] < result[i] }
+
   @follows.all_with_key(it => it.author, author).keys().map(key => key.0)
 }
 
@@ -76,11 +82,18 @@ pub fn Graph.unfollow(edit self, follower: Name, author: Name) {
 
 // Whether the follower may have the author's protected posts. The author always may.
 pub fn Graph.is_approved(self, follower: Name, author: Name) -> Bool {
-  follower == author or @follows.get((follower, author))?.is_approved == true
+  follower == author or @is_approved_follower(follower, author)
+}
+
+fn Graph.is_approved_follower(self, follower: Name, author: Name) -> Bool {
+  @follows.get((follower, author))?.is_approved == true
 }
 
 pub fn Graph.approved_by(self, author: Name) -> List<Name> {
-  @followers(author).filter(follower => @is_approved(follower, author))
+  claim every name: Name { result.has(name) == @has_approval(name, author) }
+  claim every i in 1..result.size { result[i - 1] < result[i] }
+
+  @followers(author).filter(follower => @is_approved_follower(follower, author))
 }
 
 // An approval is part of a follow, and ends with it.
@@ -97,6 +110,9 @@ pub fn Graph.is_blocked(self, one: Name, other: Name) -> Bool {
 }
 
 pub fn Graph.blocked_by(self, blocker: Name) -> List<Name> {
+  claim every name: Name { result.has(name) == @has_block(blocker, name) }
+  claim every i in 1..result.size { result[i - 1] < result[i] }
+
   @blocks.all().under(blocker).keys().map(key => key.1)
 }
 
