@@ -25,6 +25,7 @@ SPEC.md leaves these open. Each has the answer that the program gives.
 - Blocking, unfollowing or ending an approval doesn't withdraw what a reader was already shown. A later deletion still does.
 - An approved follower can be sent an older protected post, through a repost or a quotation.
 - A post that you may not read, or someone else's post that you try to delete, gets `ERR no_such_post`, as a missing one does. Following someone across a block gets `ERR blocked`.
+- Ids count up across the whole site, so a gap shows that somebody posted, but not who or what.
 - You can reply to, repost or quote any post that you may read, even if this session wasn't shown it.
 - A repost isn't kept, and can't be undone. Repeating it reaches just the sessions that haven't had the post.
 - Deleting a post leaves its replies and quotations, which keep its restrictions.

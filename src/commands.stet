@@ -48,6 +48,8 @@ pub fn run(edit state: State, user: Name, command: Command) -> List<Text> {
     some(reason) => fails reason
   }
 
+  claim if succeeds { is_confirmation(result, before, command) }
+
   // A block is made or lifted only by its owner's command.
   claim if succeeds {
     every blocker: Name, target: Name {
@@ -120,6 +122,7 @@ pub fn run(edit state: State, user: Name, command: Command) -> List<Text> {
   claim if succeeds and command is not :relate(_, _) {
     match state.events.row(before.events.end) {
       some(:published(id)) => command is :publish(_)
+        and Int(id) == before.last_post_number + 1
         and before.stored_post(id) is none
         and state.stored_post(id) is not none
       some(:reposted(id, by)) => command == :repost(id)
@@ -160,6 +163,12 @@ fn relate(edit state: State, user: Name, relation: Relation, other: Name) {
     :block => state.graph.block(user, other)
     :unblock => state.graph.unblock(user, other)
   }
+}
+
+// An OK says nothing but the id of a new post.
+pub spec fn is_confirmation(words: [Text], before: State, command: Command) -> Bool {
+  if command is not :publish(_) { return words.is_empty() }
+  words.size == 1 and words[0] == signed_decimal(before.last_post_number + 1)
 }
 
 spec fn ends_follow(user: Name, command: Command, reader: Name, author: Name) -> Bool {

@@ -24,7 +24,7 @@ pub type State {
   accounts: store.Table<Name, Account> = store.Table(max_rows: max_accounts),
   pub graph: Graph = Graph(),
   posts: store.Table<PostId, Post, store.InMemory, PostIndexes> = store.Table(),
-  last_post_number: Int = 0,
+  pub readonly last_post_number: Int = 0,
   pub readonly events: EventLog = EventLog(),
 }
 

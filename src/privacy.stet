@@ -1,0 +1,96 @@
+// Proves that no reply gives away a post that the asker may not read, or what other people have
+// done among themselves. Each function makes a request twice, on either side of a secret change,
+// and compares the replies. Nothing calls them: main.stet imports this file so that they're proved.
+import ./audience
+import ./commands
+import ./names { Name }
+import ./posts { Post, PostId }
+import ./protocol { Command, Query, Relation }
+import ./refusals
+import ./rejection { Rejection }
+import ./state { State }
+
+type Reply = accepted(words: List<Text>) | refused(Rejection)
+
+fn reply_to(state: State, user: Name, command: Command) -> Reply {
+  claim match refusals.reason(state, user, command) {
+    some(reason) => result == :refused(reason)
+    none => result is :accepted(words) and commands.is_confirmation(words, state, command)
+  }
+
+  var draft = copy state
+
+  // allow(lost-edit): only the reply matters.
+  :accepted(commands.run(edit draft, user, command) catch reason { return :refused(reason) })
+}
+
+// Someone else's post that the user may not read can't be told from a deleted one.
+pub fn hidden_post_changes_no_reply(
+  edit state: State,
+  user: Name,
+  command: Command,
+  query: Query,
+  id: PostId,
+) -> ProofOnly<Bool> fails nothing {
+  claim result
+
+  post = state.post(id) else return proof_only(true)
+  if post.author == user { return proof_only(true) }
+  spec is_hidden = not audience.is_permitted(state.graph, user, post)
+
+  before = (reply_to(state, user, command), commands.answer(state, user, query))
+  state.delete(post.author, id) catch _ { return proof_only(false) }
+  after = (reply_to(state, user, command), commands.answer(state, user, query))
+  proof_only(not is_hidden or before == after)
+}
+
+// A follow, an approval or a block between two other people makes no difference to a command.
+pub fn others_relation_changes_no_reply(
+  edit state: State,
+  user: Name,
+  command: Command,
+  one: Name,
+  relation: Relation,
+  other: Name,
+) -> Bool fails nothing {
+  claim result
+
+  if user == one or user == other { return true }
+  spec was = state
+  before = reply_to(state, user, command)
+  _ = commands.run(edit state, one, :relate(relation, other)) catch _ { return true }
+  prove state.graph.follow_count(user) == was.graph.follow_count(user)
+  prove state.graph.block_count(user) == was.graph.block_count(user)
+  prove state.post_count(user) == was.post_count(user)
+  prove state.last_post_number == was.last_post_number
+  prove every name: Name { state.is_signed_up(name) == was.is_signed_up(name) }
+  prove every id: PostId { state.stored_post(id) == was.stored_post(id) }
+  prove every post: Post {
+    audience.is_permitted(state.graph, user, post) == audience.is_permitted(was.graph, user, post)
+  }
+
+  prove refusals.reason(state, user, command) == refusals.reason(was, user, command)
+  before == reply_to(state, user, command)
+}
+
+// Nor does it make any to a listing.
+pub fn others_relation_changes_no_listing(
+  edit state: State,
+  user: Name,
+  query: Query,
+  one: Name,
+  relation: Relation,
+  other: Name,
+) -> Bool fails nothing {
+  claim result
+
+  if user == one or user == other { return true }
+  before = commands.answer(state, user, query)
+  _ = commands.run(edit state, one, :relate(relation, other)) catch _ { return true }
+  after = commands.answer(state, user, query)
+  prove every name: Name { before.has(name) == after.has(name) }
+  prove every word in before { after.has(word) }
+  prove every word in after { before.has(word) }
+  proof same_members_sorted(before, after, (a, b) => a < b)
+  before == after
+}
