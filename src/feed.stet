@@ -105,6 +105,36 @@ pub fn Feed.advance(edit self, state: State) -> List<Notice> fails FeedEnd {
     }
   }
 
+  // Each post is marked with the way that it really came. One that comes with a quotation is just
+  // before that quotation.
+  claim if succeeds {
+    every i, notice in result {
+      if notice is :post(id, _, route) {
+        match route {
+          :direct => next_event == some(:published(id))
+          :reposted_by(reposter) => next_event == some(:reposted(id, reposter))
+          :quoted_in(quotation) => result.get(i + 1) is some(:post(next_id, next, _))
+            and next_id == quotation
+            and next.link is :quote_of(quoted, _)
+            and quoted == id
+        }
+      }
+    }
+  }
+
+  // A reader never gets a quotation ahead of the post that it quotes, if they may have that post.
+  // That goes one step down a chain, and no further.
+  claim if succeeds {
+    every i, notice in result {
+      if notice is :post(_, post, route)
+          and route is not :quoted_in(_)
+          and post.link is :quote_of(quoted, _)
+          and before.is_new_and_permitted(state, quoted) {
+        result[..=i].any(earlier => shows(earlier, quoted))
+      }
+    }
+  }
+
   // A deleted post is withdrawn if, and only if, this session has it on show.
   claim if succeeds {
     every id: PostId {
