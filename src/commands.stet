@@ -115,6 +115,7 @@ pub fn run(edit state: State, user: Name, command: Command) -> List<Text> {
   }
 
   // The feeds are told of each post, repost and deletion, and of nothing else.
+  claim state.is_logged_since(before)
   claim if succeeds {
     state.events.end == before.events.end + if command is :relate(_, _) { 0 } else { 1 }
   }

@@ -19,7 +19,23 @@ pub EventLog is store.Tables
 
 pub fn EventLog.new() -> EventLog { EventLog {} }
 
+// This log is `before` with one more event. It has forgotten only the one that's 20,000 behind.
+pub spec fn EventLog.extends(self, before: EventLog, event: Event) -> Bool {
+  @end == before.end + 1 and every position: Int {
+    @row(position)
+      == if position == before.end {
+        some(event)
+      } else if position == before.end - 20_000 {
+        none
+      } else {
+        before.row(position)
+      }
+  }
+}
+
 pub fn EventLog.add(edit self, take event: Event) {
+  claim @extends(old self, event)
+
   @recent.remove(@end - max_backlog)
   @recent.put(@end, event)
   @end += 1

@@ -38,14 +38,40 @@ pub State is saved_state.Stored {
   // This runs after every change, and nothing is saved if a rule is broken.
   fn rules(before: State, after: State, edit tx: saved_state.Tx) {
     accounts_are_fixed = after.accounts.all_old_rows(before.accounts, _ => false)
-    tx.guard_rule("an account is never replaced or removed", accounts_are_fixed)
+    kept_accounts = tx.keeps_rule("an account is never replaced or removed", accounts_are_fixed)
+    proved require kept_accounts
 
     // A feed remembers posts by their ids.
     posts_are_fixed = after.posts.all_changes(
       before.posts,
       (id, _, new_post) => new_post is none or Int(id) > before.last_post_number,
     )
-    tx.guard_rule("a post is never edited or brought back", posts_are_fixed)
+    kept_posts = tx.keeps_rule("a post is never edited or brought back", posts_are_fixed)
+    proved require kept_posts
+
+    // These are proved of every change, and never run.
+    if not tx.skips_proof {
+      proved require after.last_post_number >= before.last_post_number
+      proved require after.is_logged_since(before)
+    }
+  }
+}
+
+// A change adds at most one event to the log, which tells of any post that it adds or deletes.
+pub spec fn State.is_logged_since(self, before: State) -> Bool {
+  new_event = if @events.end == before.events.end { none } else { @events.row(before.events.end) }
+  is_log_kept = match new_event {
+    none => identical(@events, before.events)
+    some(event) => @events.extends(before.events, event)
+  }
+
+  is_log_kept and every id: PostId {
+    match (before.stored_post(id), @stored_post(id)) {
+      (none, some(_)) => new_event == some(:published(id))
+      (some(_), none) => new_event == some(:deleted(id))
+      (was, now) =>
+        was == now and new_event != some(:published(id)) and new_event != some(:deleted(id))
+    }
   }
 }
 
