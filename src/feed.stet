@@ -36,8 +36,17 @@ pub fn Feed.new(reader: Name, state: State) -> Feed {
   Feed { reader, position: state.events.end }
 }
 
-spec fn shows(notice: Notice, id: PostId) -> Bool { notice is :post(shown, _, _) and shown == id }
-spec fn withdraws(notice: Notice, id: PostId) -> Bool { notice is :withdrawal(gone) and gone == id }
+pub spec fn shows(notice: Notice, id: PostId) -> Bool {
+  notice is :post(shown, _, _) and shown == id
+}
+
+pub spec fn withdraws(notice: Notice, id: PostId) -> Bool {
+  notice is :withdrawal(gone) and gone == id
+}
+
+pub spec fn Feed.has_had(self, id: PostId) -> Bool { @received.has(id) }
+pub spec fn Feed.has_withdrawn(self, id: PostId) -> Bool { @received.get(id) == some(:withdrawn) }
+pub spec fn Feed.post_count(self) -> Int { @received.size }
 
 // Whether the event brings this post itself to a reader who hasn't had it.
 spec fn Feed.is_brought(self, state: State, event: Event, id: PostId) -> Bool {
@@ -79,7 +88,14 @@ pub fn Feed.advance(edit self, state: State) -> List<Notice> fails FeedEnd {
   spec next_event = state.events.row(before.position)
 
   claim @reader == before.reader
-  claim fails == (next_event is none or before.received.size >= max_received)
+  claim if next_event is none {
+    fails :too_slow
+  } else if before.received.size >= 100_000 {
+    fails :session_full
+  } else {
+    succeeds
+  }
+
   claim if fails { identical(self, before) } else { @position == before.position + 1 }
 
   // Whatever the event, nothing is sent that's deleted, across a block, or without approval.

@@ -3,15 +3,15 @@ import net
 import server/listener
 import server/rate
 import ./commands
-import ./feed { Feed, FeedEnd }
+import ./feed { FeedEnd }
 import ./names { Name }
 import ./protocol { Request }
 import ./rejection { Rejection }
+import ./session { Session }
 import ./sign_in
-import ./state { database, State }
+import ./state { database }
 
 const max_line_size = 4_096
-const batch_size = 16 << 10  // About the most that a session holds for a reader who has stalled.
 const requests_per_account = rate.Rate { name: "requests", n: 20, per: 1s, burst: 1_000 }
 
 pub const options: listener.Options = listener.Options {
@@ -29,27 +29,27 @@ pub fn handle_connection(edit connection: listener.Connection) {
   }
 
   // The feed starts first, so that the client gets all that happens after its OK.
-  var feed = Feed(user, database.state())
+  var session = Session(user, database.state())
   connection.send(protocol.ok_line([]))
-  run_session(edit connection, edit feed) catch FeedEnd(reason) {
+  run_session(edit connection, edit session) catch FeedEnd(reason) {
     connection.send(protocol.goodbye_line(reason.name))
   }
 }
 
-fn run_session(edit connection: listener.Connection, edit feed: Feed) {
+fn run_session(edit connection: listener.Connection, edit session: Session) {
   connection.idle_timeout = forever  // A reader may only listen. TCP keepalive drops a dead one.
   loop {
-    catch_up(edit connection, edit feed)
-    line = read_line_or_news(edit connection, feed.position) else continue
+    catch_up(edit connection, edit session)
+    line = read_line_or_news(edit connection, session.feed.position) else continue
 
     // A reply comes after the pushes for all that happened before its request.
-    catch_up(edit connection, edit feed)
+    catch_up(edit connection, edit session)
     request = protocol.parse_request(line) catch reason {
       connection.send(protocol.error_line(reason))
       continue
     }
 
-    reply = protocol.ok_line(respond(feed.reader, request)) catch reason {
+    reply = protocol.ok_line(respond(session.feed.reader, request)) catch reason {
       protocol.error_line(reason)
     }
 
@@ -71,22 +71,12 @@ fn read_line_or_news(edit connection: listener.Connection, position: Int) -> Lis
 
 // Pushes all that has happened so far. It leaves what happens meanwhile for the next call, so that
 // a busy site can't keep a client's requests from being read.
-fn catch_up(edit connection: listener.Connection, edit feed: Feed) {
+fn catch_up(edit connection: listener.Connection, edit session: Session) {
   end = database.state().events.end
-  while feed.position < end {
-    var lines = ""
-    fill_batch(edit lines, edit feed, database.state()) catch reason {
-      connection.send(lines)  // These may include withdrawals.
-      fail reason
-    }
-
-    connection.send(lines)
-  }
-}
-
-fn fill_batch(edit lines: Text, edit feed: Feed, current: State) {
-  while feed.position < current.events.end and lines.size < batch_size {
-    for notice in feed.advance(current) { lines.add(protocol.notice_line(notice)) }
+  while session.feed.position < end {
+    batch = session.next_batch(database.state())
+    connection.send(batch.lines)  // Even a last batch may have withdrawals.
+    if batch.end is some(reason) { fail reason }
   }
 }
 

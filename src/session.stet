@@ -1,0 +1,170 @@
+// Turns a session's feed into lines to send. For proofs, it also keeps every notice that it has
+// handed out, so that its claims are about the whole session and not just one event.
+import ./audience
+import ./events { Event }
+import ./feed { Feed, FeedEnd, Notice, shows, withdraws }
+import ./names { Name }
+import ./posts { PostId }
+import ./protocol
+import ./state { State }
+
+const batch_size = 16 << 10  // About the most that a session holds for a reader who has stalled.
+
+pub type Session {
+  pub readonly feed: Feed,
+  pub readonly sent: ProofOnly<List<Notice>> = proof_only([]),
+}
+  // A post is shown at most once and withdrawn at most once, just as the feed remembers.
+  claim every id: PostId {
+    times_shown(@sent, id) == if @feed.has_had(id) { 1 } else { 0 }
+  }
+  claim every id: PostId {
+    times_withdrawn(@sent, id) == if @feed.has_withdrawn(id) { 1 } else { 0 }
+  }
+  // A withdrawal comes only after the post itself.
+  claim every i, notice in @sent {
+    if notice is :withdrawal(id) { times_shown(@sent[..i], id) == 1 }
+  }
+
+pub spec fn times_shown(notices: [Notice], id: PostId) -> Int {
+  notices.count(notice => shows(notice, id))
+}
+
+pub spec fn times_withdrawn(notices: [Notice], id: PostId) -> Int {
+  notices.count(notice => withdraws(notice, id))
+}
+
+// If there's an `end`, the session is over once the lines have been sent.
+pub data Batch { lines: Text, end: FeedEnd? }
+
+pub fn Session.new(reader: Name, state: State) -> Session {
+  claim result.feed.reader == reader and result.feed.position == state.events.end
+  claim result.sent.is_empty()
+
+  Session { feed: Feed(reader, state) }
+}
+
+// Moves past some events, and returns what the reader is to be sent because of them.
+pub fn Session.next_batch(edit self, state: State) -> Batch {
+  spec before = old self
+
+  claim @feed.reader == before.feed.reader
+
+  // The lines are those of the notices that it adds to `sent`.
+  claim before.sent.is_prefix_of(@sent)
+  claim result.lines == lines_of(@sent[before.sent.size..])
+
+  // None of them is a post that's deleted, across a block, or without approval.
+  claim every notice in @sent[before.sent.size..] { is_allowed(state, @feed.reader, notice) }
+
+  // It skips no event, and does what each one calls for.
+  claim before.feed.position <= @feed.position <= max(before.feed.position, state.events.end)
+  claim every position in before.feed.position..@feed.position {
+    state.events.row(position) is some(event) and @has_handled(state, event)
+  }
+
+  // It makes progress, unless the next event has been forgotten or the session is full.
+  claim match result.end {
+    none => @feed.position > before.feed.position or @feed.position >= state.events.end
+    some(:too_slow) =>
+      @feed.position < state.events.end and state.events.row(@feed.position) is none
+    some(:session_full) => @feed.post_count() >= 100_000
+  }
+
+  claim @only_adds_to(before, state)
+
+  var lines = ""
+  spec var added = List<Notice>()
+  while @feed.position < state.events.end and lines.size < batch_size {
+    invariant @feed.reader == before.feed.reader
+    invariant @sent == before.sent + added and lines == lines_of(added)
+    invariant every notice in added { is_allowed(state, @feed.reader, notice) }
+    invariant before.feed.position <= @feed.position <= max(before.feed.position, state.events.end)
+    invariant lines.is_empty() or @feed.position > before.feed.position
+    invariant @only_adds_to(before, state)
+    invariant every position in before.feed.position..@feed.position {
+      state.events.row(position) is some(event) and @has_handled(state, event)
+    }
+
+    prove @sent[before.sent.size..] == added
+    notices = @advance(state) catch reason { return Batch { lines, end: reason } }
+    add_lines(edit lines, notices)
+    spec added = added + notices
+  }
+
+  prove @sent[before.sent.size..] == added
+  Batch { lines, end: none }
+}
+
+fn Session.advance(edit self, state: State) -> List<Notice> fails FeedEnd {
+  require @feed.position < state.events.end
+
+  spec before = old self
+  spec next_event = state.events.row(before.feed.position)
+
+  claim @feed.reader == before.feed.reader
+  claim if fails { identical(self, before) }
+  claim if fails :too_slow { next_event is none }
+  claim if fails :session_full { @feed.post_count() >= 100_000 }
+  claim if succeeds {
+    @feed.position == before.feed.position + 1 and @sent == before.sent + result
+  }
+
+  claim if succeeds {
+    every notice in result { is_allowed(state, @feed.reader, notice) }
+  }
+
+  claim if succeeds { next_event is some(event) and @has_handled(state, event) }
+  claim @only_adds_to(before, state)
+
+  notices = @feed.advance(state)
+  @sent = proof_only(@sent + notices)
+  notices
+}
+
+spec fn is_allowed(state: State, reader: Name, notice: Notice) -> Bool {
+  :post(id, post, _) = notice else return true
+  state.stored_post(id) == post and audience.is_permitted(state.graph, reader, post)
+}
+
+// The reader has had the event's post if it's due, and a deleted post isn't left on show.
+pub spec fn Session.has_handled(self, state: State, event: Event) -> Bool {
+  match event {
+    :published(id) | :reposted(id, _) => @feed.has_had(id) or not is_due(state, @feed.reader, event)
+    :deleted(id) => state.stored_post(id) is not none or not @is_on_show(id)
+  }
+}
+
+pub spec fn is_due(state: State, reader: Name, event: Event) -> Bool {
+  match event {
+    :published(id) => state.stored_post(id) is some(post)
+      and audience.wants_post(state.graph, reader, post)
+      and audience.is_permitted(state.graph, reader, post)
+    :reposted(id, reposter) => state.stored_post(id) is some(post)
+      and audience.wants_reposts(state.graph, reader, reposter)
+      and audience.is_permitted(state.graph, reader, post)
+    :deleted(_) => false
+  }
+}
+
+pub spec fn Session.is_on_show(self, id: PostId) -> Bool {
+  @feed.has_had(id) and not @feed.has_withdrawn(id)
+}
+
+// The session has forgotten no post, and has put none on show that isn't stored.
+spec fn Session.only_adds_to(self, before: Session, state: State) -> Bool {
+  every id: PostId {
+    (@feed.has_had(id) or not before.feed.has_had(id))
+      and (before.is_on_show(id) or not @is_on_show(id) or state.stored_post(id) is not none)
+  }
+}
+
+spec fn lines_of(notices: [Notice]) -> [u8] {
+  notices.flat_map(notice => protocol.notice_line(notice).bytes)
+}
+
+fn add_lines(edit lines: Text, notices: [Notice]) {
+  claim lines == old lines + lines_of(notices)
+
+  for notice in notices { lines.add(protocol.notice_line(notice)) }
+}
