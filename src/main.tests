@@ -325,6 +325,27 @@ test "a reader who has since been blocked still gets the withdrawal" {
   })
 }
 
+test "a stalled reader who is blocked gets no more of the backlog, but gets a withdrawal" {
+  with_server(() => {
+    sign_up(["ann", "bob"])
+    confirm("bob", ["FOLLOW ann"])
+    body = "x".repeat(2_000)
+    for id in 1..=100 { publish("ann", "POST {body}", id) }
+
+    // Bob hasn't been reading, so the server is waiting with the first posts, and has yet to judge
+    // the rest.
+    confirm("ann", ["BLOCK bob"])
+    for id in [1, 100] { expect send("ann", "DELETE {id}") == "OK\nWITHDRAW {id}" }
+
+    lines = send("bob", "PING").lines()
+    shown = lines.size - 2
+    expect 0 < shown < 99
+    for id in 1..=shown { expect lines[id - 1] == "POST {id} ann :{body}" }
+
+    expect lines[shown..] == ["WITHDRAW 1", "OK"]
+  })
+}
+
 test "a follow that races with a block never outlasts it" {
   with_server(() => {
     sign_up(["ann", "bob"])

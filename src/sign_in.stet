@@ -4,6 +4,7 @@ import server/account
 import server/credentials
 import server/listener
 import server/rate
+import server/saved_state
 import ./names { Name }
 import ./protocol { Greeting }
 import ./rejection { Rejection }
@@ -12,6 +13,14 @@ import ./state { database }
 const sign_ups_per_address = rate.Rate { name: "sign-ups", n: 1_000, per: 24h }
 
 pub fn identify(connection: listener.Connection, greeting: Greeting) -> Name fails Rejection {
+  // It returns only the name that was given, once that account is saved or a password has passed.
+  claim if succeeds {
+    match greeting {
+      :sign_up(name, _) => result == name and saved_state.Database.change returned _
+      :log_in(name, _) => result == name and account.authenticate_conn returned :known(_)
+    }
+  }
+
   match greeting {
     :sign_up(name, password) => sign_up(connection.source(), name, password)
     :log_in(name, password) => log_in(connection.socket, name, password)

@@ -2,6 +2,7 @@
 import net
 import server/listener
 import server/rate
+import server/saved_state
 import ./commands
 import ./feed { FeedEnd }
 import ./names { Name }
@@ -9,7 +10,7 @@ import ./protocol { Request }
 import ./rejection { Rejection }
 import ./session { Session }
 import ./sign_in
-import ./state { database }
+import ./state { database, State }
 
 const max_line_size = 4_096
 const requests_per_account = rate.Rate { name: "requests", n: 20, per: 1s, burst: 1_000 }
@@ -22,6 +23,15 @@ pub const options: listener.Options = listener.Options {
 }
 
 pub fn handle_connection(edit connection: listener.Connection) {
+  // A connection has one session, which reads and acts only as the user who signed in on it.
+  claim Session.new.calls.size <= 1
+  claim before Session.new(reader, _) { sign_in.identify returned reader }
+  claim before commands.run(_, user, _) { sign_in.identify returned user }
+  claim before commands.answer(_, user, _) { sign_in.identify returned user }
+
+  // Only `catch_up` takes a batch, and it sends each one.
+  claim never uses Session.next_batch except [catch_up]
+
   connection.mark_idle()  // A shutdown doesn't wait for a connection that is between requests.
   line = connection.read_line(max_line_size)
   user = sign_in.identify(connection, protocol.parse_greeting(line)) catch reason {
@@ -37,12 +47,16 @@ pub fn handle_connection(edit connection: listener.Connection) {
 }
 
 fn run_session(edit connection: listener.Connection, edit session: Session) {
+  // A request is carried out only after the pushes for all that happened before it was read.
+  claim before respond(_, _) {
+    after read_line_or_news(_, _) returned _ { catch_up returned _ }
+  }
+
   connection.idle_timeout = forever  // A reader may only listen. TCP keepalive drops a dead one.
   loop {
     catch_up(edit connection, edit session)
     line = read_line_or_news(edit connection, session.feed.position) else continue
 
-    // A reply comes after the pushes for all that happened before its request.
     catch_up(edit connection, edit session)
     request = protocol.parse_request(line) catch reason {
       connection.send(protocol.error_line(reason))
@@ -72,6 +86,34 @@ fn read_line_or_news(edit connection: listener.Connection, position: Int) -> Lis
 // Pushes all that has happened so far. It leaves what happens meanwhile for the next call, so that
 // a busy site can't keep a client's requests from being read.
 fn catch_up(edit connection: listener.Connection, edit session: Session) {
+  claim session.feed.reader == (old session).feed.reader
+
+  // A send may wait, so each batch is judged by a State that was read after the last one.
+  claim before Session.next_batch(_, judged) {
+    (last saved_state.Database<State>.state returned current
+        and identical(current, Frozen.of(judged)))
+      and after listener.Connection.send(_, _) returned _ { saved_state.Database.state called }
+  }
+
+  // Each batch is sent once, whole and in order, and nothing else is.
+  claim before listener.Connection.send(_, bytes) {
+    listener.Connection.send.calls.size + 1 == Session.next_batch.calls.size
+      and last Session.next_batch returned batch
+      and bytes == batch.lines
+  }
+
+  claim if succeeds or fails FeedEnd(_) {
+    listener.Connection.send.calls.size == Session.next_batch.calls.size
+  }
+
+  claim if not (fails listener.EndReason) { listener.Connection.send never failed }
+
+  // If it returns, the session has got past the end of the log, as that was at some time in the
+  // call.
+  claim if succeeds {
+    any saved_state.Database<State>.state returned seen { session.feed.position >= seen.events.end }
+  }
+
   end = database.state().events.end
   while session.feed.position < end {
     batch = session.next_batch(database.state())
@@ -82,6 +124,10 @@ fn catch_up(edit connection: listener.Connection, edit session: Session) {
 
 // Returns the words that follow OK in the reply.
 fn respond(user: Name, request: Request) -> List<Text> {
+  // A command is run as it was given, and gets OK only once the store has confirmed it.
+  claim before commands.run(_, actor, command) { actor == user and request == :command(command) }
+  claim if succeeds and request is :command(_) { saved_state.Database.change returned _ }
+
   if request is :query(_) | :command(_) and not rate.spend(requests_per_account, user, 1) {
     fail Rejection.too_fast
   }
