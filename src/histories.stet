@@ -93,6 +93,8 @@ pub fn due_post_is_shown_once(
     invariant position < state.events.end
     invariant state.events.row(position) == event
       or (state.events.row(position) is none and state.events.end - position > 20_000)
+
+    // The batch that passes the event sends its post, and the session never forgets that.
     invariant if was_always_due and session.feed.position > position { session.feed.has_had(id) }
 
     match step {

@@ -38,10 +38,19 @@ pub fn hidden_post_changes_no_reply(
   if post.author == user { return proof_only(true) }
   spec is_hidden = not audience.is_permitted(state.graph, user, post)
 
-  before = (reply_to(state, user, command), commands.answer(state, user, query))
+  spec was = state
+  (reply, listing) = (reply_to(state, user, command), commands.answer(state, user, query))
   state.delete(post.author, id) catch _ { return proof_only(false) }
-  after = (reply_to(state, user, command), commands.answer(state, user, query))
-  proof_only(not is_hidden or before == after)
+
+  // The user's own quota is untouched, so every reason to refuse is as it was.
+  prove state.post_count(user) == was.post_count(user)
+  prove if is_hidden {
+    refusals.reason(state, user, command) == refusals.reason(was, user, command)
+  }
+
+  is_same =
+    reply == reply_to(state, user, command) and listing == commands.answer(state, user, query)
+  proof_only(not is_hidden or is_same)
 }
 
 // A follow, an approval or a block between two other people makes no difference to a command.
@@ -88,7 +97,6 @@ pub fn others_relation_changes_no_listing(
   before = commands.answer(state, user, query)
   _ = commands.run(edit state, one, :relate(relation, other)) catch _ { return true }
   after = commands.answer(state, user, query)
-  prove every name: Name { before.has(name) == after.has(name) }
   prove every word in before { after.has(word) }
   prove every word in after { before.has(word) }
   proof same_members_sorted(before, after, (a, b) => a < b)

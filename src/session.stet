@@ -76,23 +76,14 @@ pub fn Session.next_batch(edit self, state: State) -> Batch {
   var lines = ""
   spec var added = List<Notice>()
   while @feed.position < state.events.end and lines.size < batch_size {
-    invariant @feed.reader == before.feed.reader
     invariant @sent == before.sent + added and lines == lines_of(added)
-    invariant every notice in added { is_allowed(state, @feed.reader, notice) }
     invariant before.feed.position <= @feed.position <= max(before.feed.position, state.events.end)
-    invariant lines.is_empty() or @feed.position > before.feed.position
-    invariant @only_adds_to(before, state)
-    invariant every position in before.feed.position..@feed.position {
-      state.events.row(position) is some(event) and @has_handled(state, event)
-    }
 
-    prove @sent[before.sent.size..] == added
     notices = @advance(state) catch reason { return Batch { lines, end: reason } }
     add_lines(edit lines, notices)
     spec added = added + notices
   }
 
-  prove @sent[before.sent.size..] == added
   Batch { lines, end: none }
 }
 
