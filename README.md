@@ -66,14 +66,42 @@ The server uses one core, and every session looks at every post. That took about
 ## What's proved, and what's tested
 Proved of a session's feed (src/feed.stet), for each post, repost or deletion that it looks at:
 - It never shows a post that's deleted, that carries the restrictions of someone the reader has blocked or is blocked by, or that carries the protection of someone who hasn't approved the reader.
-- It shows each post that "Who gets what" says is due, unless the session has had it, and nothing else. So no post is shown twice in a session.
-- It withdraws a deleted post if, and only if, the session was shown it, and only once.
+- It shows each post that "Who gets what" says is due, unless the session has had it, and nothing else.
+- It withdraws a deleted post if, and only if, the session was shown it.
+- `reposted_by` names whoever reposted it, and a post that's `quoted_in` comes just before that quotation.
+
+Proved of a whole session, however its reading and everyone's commands are interleaved (src/session.stet, src/histories.stet):
+- A post is shown at most once. It's withdrawn at most once, and only after it was shown.
+- No event is skipped. Once the session has got past a post or a repost that stayed due throughout, it has been sent that post. The event is kept for it until it's over 20,000 behind.
+- A session that has caught up has had a withdrawal for each deleted post that it was shown.
 
 Proved of each command (src/commands.stet):
+- It's accepted unless one of the reasons in src/refusals.stet applies, and then it gets that reason and changes nothing. This leaves out the server's own refusals: `too_fast`, `full`, `try_later` and `unconfirmed`.
+- A FOLLOW, APPROVE or BLOCK that's accepted takes effect, and so does undoing one.
 - Only you can make or lift your blocks, start your follows, approve your followers, publish under your name or delete your posts.
+- A follow ends just when the follower unfollows, or either blocks the other. An approval ends just when its follow does, or the author ends it.
 - A reply or a quotation is of a post that its author may read, and carries the restrictions that are listed above.
-- Each post, repost and deletion that succeeds is added to the log that the feeds read.
+- Each post, repost and deletion is added to the log that the feeds read, and `OK id` has the new post's id.
 
-The proofs assume that the store's tables work as documented. Two more rules are checked on every change: an account is never replaced, and a post is never edited or brought back.
+Proved about private data (src/commands.stet, src/privacy.stet):
+- Each of the four listings holds all of the asker's own relations of that kind, in order, and nothing else.
+- Someone else's post that you may not read gets the same replies as one that's deleted or never existed.
+- A follow, an approval or a block between two other people makes no difference to any reply that you get.
+- That leaves out how long a reply takes, and the server's own refusals. `ERR blocked` does tell you of a block against you, and a gap in the ids shows that somebody posted.
 
-The rest is only tested. That includes signing in, parsing and writing lines, that the log keeps its events and each connection sends what its feed returns, that unfollowing and blocking end follows and approvals, the limits, and that confirmed changes survive a crash. src/commands.tests compares random histories with a plain model, src/main.tests runs the whole server with races and disk faults, and test/ runs the built program, with up to 1,000 sessions.
+Proved of a connection (src/talk.stet, src/sign_in.stet):
+- It has one session, which reads and acts only as the name that signed in. That takes a saved sign-up, or a passed password check.
+- Each batch of pushes is judged by the data as it is after the previous send, and is handed to the connection once, whole and in order.
+- The session catches up between reading a request and carrying it out, and a command succeeds only once the store has confirmed it.
+
+Proved of every change to the store (src/state.stet): an account is never replaced, a post is never edited or brought back, and a post is never added or deleted without an event in the log. The first two are checked at run time too.
+
+The proofs assume that the store and the listener work as documented. They don't rule out a panic, which would end that connection.
+
+The rest is only tested:
+- Parsing a line, and the wording of each line that's sent, including the marks on a post.
+- That a waiting session is woken by a new event, and that replies and `BYE` are sent.
+- That a password is checked against the right account's, and the limits on guessing, sign-ups, pace and sizes.
+- That confirmed changes survive a crash, that `ERR` is true when the disk fails, and that things can be taken back when the disk or the memory is full.
+
+src/commands.tests compares random histories with a plain model, and src/main.tests runs the whole server with races and disk faults. test/ runs the built program with 1,000 sessions, with a session of 100,000 posts, and with its memory full. The limit of 100,000 accounts isn't tested.
