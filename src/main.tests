@@ -668,6 +668,7 @@ test "a post whose sync fails is unconfirmed and isn't pushed, and the server ca
 
 // This runs many times, each with a different fault inside `simulate`.
 test "whatever fails, OK means done, and any ERR but unconfirmed means not done" {
+  set_time_limit(120s)
   with_server(() => {
     sign_up(["ann", "bob"])
     confirm("bob", ["FOLLOW ann"])
