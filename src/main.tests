@@ -295,6 +295,27 @@ test "a post that two sessions delete at once is withdrawn once" {
   })
 }
 
+test "a reader who is behind at a shutdown gets the withdrawal before the BYE" {
+  with_server(() => {
+    sign_up(["ann", "bob"])
+    confirm("bob", ["FOLLOW ann"])
+    for id in 1..=60 { publish("ann", "POST {"x".repeat(2_000)}", id) }
+
+    expect send("ann", "DELETE 1") == "OK\nWITHDRAW 1"
+    expect receive_at_shutdown("bob").lines().last_items(2) == ["WITHDRAW 1", "BYE shutdown"]
+  })
+}
+
+// Stops the server, and only then reads what it has for the named connection.
+fn receive_at_shutdown(connection: Str) -> Text {
+  (_, lines) = tasks.all(send_sigterm, () => {
+    wait(500ms)
+    receive(connection)
+  })
+
+  lines
+}
+
 // ## Blocking
 
 test "a block ends both follows, and stops new ones until its maker lifts it" {

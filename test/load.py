@@ -42,8 +42,28 @@ async def stalled_reader():
     stray, *_ = await asyncio.gather(read_posts(prompt, ids), *floods)
     assert stray is None, stray
 
-    # It gets the first posts with no gaps, and is then told that it missed the rest.
-    assert await read_posts(stalled, ids) == "BYE too_slow"
+    # Only its author's attempt succeeds.
+    await asyncio.gather(*(author.ask([f"DELETE {ids[0]}"]) for author in authors))
+
+    # It gets the first posts with no gaps, and the withdrawal, and is told that it missed the rest.
+    assert await read_posts(stalled, ids) == f"WITHDRAW {ids[0]}"
+    await stalled.expect(["BYE too_slow"])
 
 
-run_checks([many_sessions, stalled_reader])
+async def long_line_from_stalled_reader():
+    authors = [await Client.open("SIGNUP", f"writer_{n}") for n in range(10)]
+    reader = await Client.open("SIGNUP", "rambler")
+    await reader.confirm(*(f"FOLLOW writer_{n}" for n in range(10)))
+    await authors[0].run(["POST oops"])
+    id = (await reader.line()).split()[1]
+
+    await asyncio.gather(*(author.run([f"POST {LARGEST}"] * 900) for author in authors))
+    await authors[0].run([f"DELETE {id}"])
+    reader.send([LARGEST * 3])
+    while (line := await reader.line()).startswith("POST "):
+        pass
+    assert line == f"WITHDRAW {id}", line
+    await reader.expect(["BYE too_long"])
+
+
+run_checks([many_sessions, stalled_reader, long_line_from_stalled_reader])

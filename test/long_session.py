@@ -20,8 +20,11 @@ async def full_session():
 
     await reader.confirm("PING")
     phone = await Client.open("LOGIN", "reader")
+
+    # Only its author's attempt succeeds.
+    await asyncio.gather(*(author.ask(["DELETE 1"]) for author in authors))
     await last.run(["POST one more"])
-    await reader.expect(["BYE session_full"])
+    await reader.expect(["WITHDRAW 1", "BYE session_full"])
     assert await reader.reader.read() == b"", "the connection stayed open"
 
     # The limit is on the session, and not on the account.
