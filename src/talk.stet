@@ -52,6 +52,11 @@ fn run_session(edit connection: listener.Connection, edit session: Session) {
     after read_line_or_news(_, _) returned _ { catch_up returned _ }
   }
 
+  // However the server ends a session, it leaves no deleted post with a reader who can be reached.
+  claim if fails and not (fails :closed | :aborted | :stopped(_)) {
+    last saved_state.Database<State>.state returned current and session.owes_no_withdrawal(current)
+  }
+
   connection.idle_timeout = forever  // A reader may only listen. TCP keepalive drops a dead one.
   loop {
     catch_up(edit connection, edit session)
