@@ -20,7 +20,7 @@ SPEC.md leaves these open. Each has the answer that the program gives.
 
 ## Other rules that a user would notice
 - A reply to a request comes after the pushes for all that happened before the request was read, and before the push that it causes. So PING tells a client that it's up to date.
-- All sessions get events in the same order.
+- All sessions get events in the same order. But a session that's behind when the server ends it skips the remaining posts, and gets its withdrawals in the order that it was shown the posts. At a shutdown, it has about 3 seconds to read them.
 - A post's audience is judged as it's about to be sent to each session. A reader who has fallen behind gets it by the follows, approvals and blocks of that moment, and doesn't get it at all if it has been deleted.
 - Blocking, unfollowing or ending an approval doesn't withdraw what a reader was already shown. A later deletion still does.
 - An approved follower can be sent an older protected post, through a repost or a quotation.

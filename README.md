@@ -40,7 +40,7 @@ Each request gets one line, `OK …` or `ERR reason` (src/rejection.stet lists t
     WITHDRAW id
     BYE reason
 
-A post that's marked `quoted_in` comes just before the quotation that it belongs to. It's left out if the session has had it already, or if it's deleted. `BYE` ends the connection, for the reason `shutdown`, `full`, `idle`, `too_long`, `too_slow` or `session_full`.
+A post that's marked `quoted_in` comes just before the quotation that it belongs to. It's left out if the session has had it already, or if it's deleted. `BYE` ends the connection, for the reason `shutdown`, `full`, `idle`, `too_long`, `too_slow` or `session_full`. Any withdrawals that the session is still owed come before it.
 
 ## Who gets what
 - A post or a quotation goes to its author and their followers. A reply goes to its author, and to those who follow both its author and the person it answers. A repost goes to the reposter and their followers. Everyone counts as following themselves.
@@ -92,6 +92,7 @@ Proved about private data (src/commands.stet, src/privacy.stet):
 Proved of a connection (src/talk.stet, src/sign_in.stet):
 - It has one session, which reads and acts only as the name that signed in. That takes a saved sign-up, or a passed password check.
 - Each batch of pushes is judged by the data as it is after the previous send, and is handed to the connection once, whole and in order.
+- When the server ends a session that's behind, it first hands the connection a withdrawal for each deleted post that's still on show, and for no other. That leaves out a connection that's closed, broken or cut off.
 - The session catches up between reading a request and carrying it out, and a command succeeds only once the store has confirmed it.
 
 Proved of every change to the store (src/state.stet): an account is never replaced, a post is never edited or brought back, and a post is never added or deleted without an event in the log. The first two are checked at run time too.

@@ -215,8 +215,17 @@ fn Feed.admit(edit self, state: State, id: PostId, route: Route) -> Post? {
   post
 }
 
+// The posts that the reader has on show, and that have been deleted.
+pub fn Feed.deleted_on_show(self, state: State) -> List<PostId> {
+  claim every id: PostId {
+    result.has(id) == (@received.get(id) == some(:shown) and state.stored_post(id) is none)
+  }
+
+  @received.keys().filter(id => @received.get(id) is some(:shown) and not state.has_post(id))
+}
+
 // This goes by what the reader was sent, whoever they follow now.
-fn Feed.withdraw(edit self, id: PostId) -> List<Notice> {
+pub fn Feed.withdraw(edit self, id: PostId) -> List<Notice> {
   if @received.get(id) is not some(:shown) { return [] }
   @received[id] = :withdrawn
   [:withdrawal(id)]

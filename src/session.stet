@@ -113,6 +113,45 @@ fn Session.advance(edit self, state: State) -> List<Notice> fails FeedEnd {
   notices
 }
 
+// Returns the withdrawals that the reader is owed as the session ends. It doesn't go by the log,
+// which may have forgotten them.
+pub fn Session.last_withdrawals(edit self, state: State) -> Text {
+  spec before = old self
+
+  claim @feed.reader == before.feed.reader
+  claim @owes_no_withdrawal(state)
+  claim before.sent.is_prefix_of(@sent)
+  claim result == lines_of(@sent[before.sent.size..])
+  claim every notice in @sent[before.sent.size..] {
+    notice is :withdrawal(id) and state.stored_post(id) is none
+  }
+
+  // This saves a shutdown from looking up every post of every session.
+  if @feed.position >= state.events.end { return "" }
+
+  var lines = ""
+  spec var added = List<Notice>()
+  deleted = @feed.deleted_on_show(state)
+  for at, id in deleted {
+    invariant @sent == before.sent + added and lines == lines_of(added)
+    invariant every other: PostId {
+      @is_on_show(other) == (before.is_on_show(other) and not deleted[..at].has(other))
+    }
+
+    notices = @withdraw(id)
+    add_lines(edit lines, notices)
+    spec added = added + notices
+  }
+
+  lines
+}
+
+fn Session.withdraw(edit self, id: PostId) -> List<Notice> {
+  notices = @feed.withdraw(id)
+  @sent = proof_only(@sent + notices)
+  notices
+}
+
 spec fn is_allowed(state: State, reader: Name, notice: Notice) -> Bool {
   :post(id, post, _) = notice else return true
   state.stored_post(id) == post and audience.is_permitted(state.graph, reader, post)

@@ -105,6 +105,8 @@ pub spec fn State.post_count(self, author: Name) -> Int {
   @posts.rows_with(it => it.author, author).size()
 }
 
+pub fn State.has_post(self, id: PostId) -> Bool { @posts.has(id) }
+
 pub fn State.post(self, id: PostId) -> Post? { @posts.get(id) }
 
 // A post that the user may not read is refused just as a missing one is.

@@ -29,8 +29,9 @@ pub fn handle_connection(edit connection: listener.Connection) {
   claim before commands.run(_, user, _) { sign_in.identify returned user }
   claim before commands.answer(_, user, _) { sign_in.identify returned user }
 
-  // Only `catch_up` takes a batch, and it sends each one.
+  // Only these two take lines from the session, and they send all that they take.
   claim never uses Session.next_batch except [catch_up]
+  claim never uses Session.last_withdrawals except [send_last_withdrawals]
 
   connection.mark_idle()  // A shutdown doesn't wait for a connection that is between requests.
   line = connection.read_line(max_line_size)
@@ -47,14 +48,35 @@ pub fn handle_connection(edit connection: listener.Connection) {
 }
 
 fn run_session(edit connection: listener.Connection, edit session: Session) {
-  // A request is carried out only after the pushes for all that happened before it was read.
-  claim before respond(_, _) {
-    after read_line_or_news(_, _) returned _ { catch_up returned _ }
-  }
-
   // However the server ends a session, it leaves no deleted post with a reader who can be reached.
   claim if fails and not (fails :closed | :aborted | :stopped(_)) {
     last saved_state.Database<State>.state returned current and session.owes_no_withdrawal(current)
+  }
+
+  serve_requests(edit connection, edit session) catch ending {
+    if ending is not listener.EndReason(:closed | :aborted | :stopped(_)) {
+      send_last_withdrawals(edit connection, edit session)
+    }
+
+    fail ending
+  }
+}
+
+fn send_last_withdrawals(edit connection: listener.Connection, edit session: Session) {
+  claim if succeeds {
+    last Session.last_withdrawals returned lines
+      and listener.Connection.send(_, lines.bytes) returned _
+  }
+
+  connection.send(session.last_withdrawals(database.state()))
+  connection.flush()
+  connection.mark_idle()  // Otherwise the listener would reset the connection, with no BYE.
+}
+
+fn serve_requests(edit connection: listener.Connection, edit session: Session) {
+  // A request is carried out only after the pushes for all that happened before it was read.
+  claim before respond(_, _) {
+    after read_line_or_news(_, _) returned _ { catch_up returned _ }
   }
 
   connection.idle_timeout = forever  // A reader may only listen. TCP keepalive drops a dead one.
