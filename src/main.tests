@@ -295,6 +295,23 @@ test "a post that two sessions delete at once is withdrawn once" {
   })
 }
 
+test "a reader's queued commands don't hold up a withdrawal, or each other's replies" {
+  with_server(() => {
+    sign_up(["ann", "bob", "cat"])
+    confirm("bob", ["FOLLOW ann"])
+    publish("ann", "POST oops", 1)
+    expect receive("bob") == "POST 1 ann :oops"
+
+    // Bob's commands take at least 40 seconds in all, and the deletion takes a few.
+    set_disk_fault(:slow(1s))
+    first = write_bytes("bob", "FOLLOW cat\nUNFOLLOW cat\n".repeat(20), 5s).bytes()
+    expect send("ann", "DELETE 1") == "OK\nWITHDRAW 1"
+    wait(5s)
+    expect receive("bob").contains("WITHDRAW 1")
+    expect first == "OK\n"
+  })
+}
+
 test "a reader who is behind at a shutdown gets the withdrawal before the BYE" {
   with_server(() => {
     sign_up(["ann", "bob"])
