@@ -79,6 +79,11 @@ fn serve_requests(edit connection: listener.Connection, edit session: Session) {
     after read_line_or_news(_, _) returned _ { catch_up returned _ }
   }
 
+  // Nothing that the client has been sent is held back while the session waits for the disk.
+  claim before saved_state.Database.change(_, _, _) {
+    after listener.Connection.send(_, _) returned _ { listener.Connection.flush returned _ }
+  }
+
   connection.idle_timeout = forever  // A reader may only listen. TCP keepalive drops a dead one.
   loop {
     catch_up(edit connection, edit session)
