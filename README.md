@@ -93,7 +93,7 @@ Proved of a connection (src/talk.stet, src/sign_in.stet):
 - It has one session, which reads and acts only as the name that signed in. That takes a saved sign-up, or a passed password check.
 - Each batch of pushes is judged by the data as it is after the previous send, and is handed to the connection once, whole and in order.
 - When the server ends a session that's behind, it first hands the connection a withdrawal for each deleted post that's still on show, and for no other. That leaves out a connection that's closed, broken or cut off.
-- The session catches up between reading a request and carrying it out, and a command succeeds only once the store has confirmed it.
+- The session catches up between reading a request and carrying it out, and a command succeeds only once the store has confirmed it. All earlier pushes and replies are flushed before it waits for the disk.
 
 Proved of every change to the store (src/state.stet): an account is never replaced, a post is never edited or brought back, and a post is never added or deleted without an event in the log. The first two are checked at run time too.
 

@@ -95,6 +95,8 @@ fn serve_requests(edit connection: listener.Connection, edit session: Session) {
       continue
     }
 
+    // The listener holds output back while more requests are waiting, and these may take a while.
+    if request is :query(_) | :command(_) { connection.flush() }
     reply = protocol.ok_line(respond(session.feed.reader, request)) catch reason {
       protocol.error_line(reason)
     }
