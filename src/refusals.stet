@@ -43,11 +43,5 @@ spec fn is_readable(state: State, user: Name, id: PostId) -> Bool {
   state.stored_post(id) is some(post) and audience.is_permitted(state.graph, user, post)
 }
 
-// How many authors a quotation of this post would quote.
-spec fn chain_size(post: Post) -> Int {
-  match post.link {
-    :standalone => 1
-    :reply_to(_, _) => 2
-    :quote_of(_, parties) => parties.size + if parties.has(post.own_party()) { 0 } else { 1 }
-  }
-}
+// How many different parties a quotation of this post would quote.
+spec fn chain_size(post: Post) -> Int { Set.of(post.parties()).size }
