@@ -37,24 +37,20 @@ pub spec fn Post.carries(self, party: Party) -> Bool {
     or (@link is :quote_of(_, quoted) and quoted.has(party))
 }
 
-// Everyone who has a say in who reads this post.
+// Everyone who has a say in who reads this post. Someone may be listed more than once.
 pub fn Post.parties(self) -> List<Party> {
   claim every party: Party { result.has(party) == @carries(party) }
 
   match @link {
     :standalone => [@own_party()]
     :reply_to(_, party) => [@own_party(), party]
-    :quote_of(_, parties) => {
-      var all = copy parties
-      all.push_unique(@own_party())
-      all
-    }
+    :quote_of(_, parties) => parties + [@own_party()]
   }
 }
 
 // A quotation carries all that the quoted post does, so restrictions hold down a chain of them.
 pub fn quote_link(id: PostId, quoted: Post) -> Link {
-  parties = quoted.parties()
+  parties = Set.of(quoted.parties())
   if parties.size > max_quoted_parties { fail Rejection.too_deep }
-  :quote_of(id, parties)
+  :quote_of(id, parties.keys())
 }
