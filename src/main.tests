@@ -93,6 +93,17 @@ fn try_password(name: Str, guess: Str) -> Text {
   reply
 }
 
+test "one account's password doesn't open another, even just after it has been used" {
+  with_server(() => {
+    sign_up(["ann"])
+    expect send("anna", "SIGNUP anna battery staple") == "OK"
+    expect try_password("ann", password) == "OK"
+    expect try_password("anna", "battery staple") == "OK"
+    expect try_password("anna", password) == "ERR bad_login"
+    expect try_password("ann", "battery staple") == "ERR bad_login"
+  })
+}
+
 test "after five wrong passwords, even the right one has to wait, but only for that account" {
   with_server(() => {
     sign_up(["ann", "bob"])
