@@ -11,8 +11,14 @@ async def retractions_use_the_reserve():
     authors = [await Client.open("SIGNUP", name) for name in names]
     ann = await Client.open("SIGNUP", "ann")
     bob = await Client.open("SIGNUP", "bob")
-    await bob.confirm("FOLLOW ann")
-    await ann.run(["APPROVE bob", "FOLLOW bob", "POST oops"])
+    cat = await Client.open("SIGNUP", "cat")
+    await bob.confirm("FOLLOW ann", "FOLLOW cat")
+    for friend in [ann, cat]:
+        await friend.run(["APPROVE bob", "FOLLOW bob", "POST oops"])
+
+    strangers = [f"stranger_{n:021}" for n in range(300)]
+    for name in strangers:
+        (await Client.open("SIGNUP", name)).writer.close()
 
     # An account stays under its limit of 1,000 requests in a burst.
     for _ in range(9):
@@ -30,7 +36,16 @@ async def retractions_use_the_reserve():
     assert await phone.ask([f"POST {LARGEST}"]) == ["ERR full"]
     await phone.confirm("DELETE 1", "UNAPPROVE bob", "UNFOLLOW bob", "BLOCK author_0")
     assert await phone.ask(["APPROVED", "FOLLOWING", "BLOCKS"]) == ["OK", "OK", "OK author_0"]
-    await bob.expect(["POST 1 ann :oops", "WITHDRAW 1"])
+    await bob.expect(["POST 1 ann :oops", "POST 2 cat :oops", "WITHDRAW 1"])
+
+    # Once blocks have used the reserve up, whatever removes data still works.
+    blocks = [f"BLOCK {name}" for name in strangers]
+    floods = await asyncio.gather(*(each.ask(blocks) for each in authors))
+    assert {reply for flood in floods for reply in flood} == {"OK", "ERR full"}
+
+    tablet = await Client.open("LOGIN", "cat")
+    await tablet.confirm("UNAPPROVE bob", "DELETE 2", "UNFOLLOW bob")
+    await bob.expect(["WITHDRAW 2"])
 
 
 # With much less, the server sets no memory aside for signing in.
