@@ -8,6 +8,12 @@ SPEC.md leaves these open. Each has the answer that the program gives.
 - **Is it a post or an account that's protected?** A post. Anyone who isn't blocked may follow an account, and its owner approves followers one by one.
 - **What does a reader get of a quotation, if they may not see the quoted post?** Nothing, not even the quoter's own words.
 - **Has a reader "seen" a post that came with a quotation?** Yes. It isn't sent again in that session, and it's withdrawn if it's deleted.
+- **How far down a thread does protection go?** One reply. A reply to a reply to a protected post is public unless it's marked `PROTECTED`, and nothing warns its author. It could instead carry all of the thread's restrictions, as a quotation does, but then everyone's blocks would hold for the whole thread.
+- **Does an approval open the author's older protected posts?** Yes. Ids count up, so a newly approved follower can read them all with `REPOST id`, as anyone can with old public posts. It could instead cover only later posts.
+- **How much of the server may one account use?** It may open any number of sessions, and store 50,000 posts, which is over 100 MB, or 350 MB as deep quotations. Sign-up is open, so a stranger can fill the memory, and then use up the reserve with blocks, after which others' new blocks get `ERR full`. Behind a proxy, they can take every connection too. Invitations or smaller quotas would stop that.
+- **Should the server admit many sessions, or guarantee long ones?** Many. With 128 MB, 190 sessions that each got every post began to be reset at about 10,000 posts. Allowing for 100,000 posts in each would admit about a tenth as many.
+- **Will it run behind a proxy?** It can't tell a proxy's clients apart. One of them can use up everyone's sign-ups for a day with 1,000 tries, or keep an account from signing in by guessing at it. The server could instead speak TLS itself.
+- **May a password be the account's own name?** Yes, if it's long enough and isn't a common one, although names are public.
 
 ## Rules that must always hold
 1. If I block someone, or they block me, neither of us is sent the other's posts, even through somebody else's repost or quotation.

@@ -18,7 +18,7 @@ Connect from two terminals, as with `nc 127.0.0.1 9000`. The server's lines are 
     < OK
     < WITHDRAW 1                    < WITHDRAW 1
 
-The server doesn't speak TLS, and anyone who can reach it can sign up. On a public network, put a TLS proxy in front of it.
+The server doesn't speak TLS, and anyone who can reach it can sign up. On a public network, put a TLS proxy in front of it. All clients then have the proxy's address and share the limits on sign-ups and wrong passwords, so the proxy has to limit each client's connections.
 
 ## The protocol
 Lines are UTF-8, and end with LF or CR LF. The first is `SIGNUP name password` or `LOGIN name password`, and the connection closes if that fails. A *session* is one signed-in connection, and an account may have several.
@@ -55,13 +55,15 @@ A post that's marked `quoted_in` comes just before the quotation that it belongs
 | A password | At least 8 characters, and not a common one |
 | Wrong passwords | 5 for one account from one address. LOGIN then gets `ERR try_later`, even with the right password, apart from one try every 1.5 seconds. After about 30 wrong ones, it's one every 30 seconds. Open sessions aren't affected |
 | A post's text | 2,000 bytes, not blank, with no control characters or marks that change the text's direction |
-| A line | 4,096 bytes. The first has to come within 30 seconds |
+| A line | 4,096 bytes. The first has to come within 30 seconds, and any other has to end within 30 seconds of its start |
 | An account | 50,000 posts, 10,000 follows and 10,000 blocks. Bursts of 1,000 requests, and then 20 a second |
 | Sign-ups | 1,000 tries a day from one address, and 100,000 accounts in all |
 | A chain of quotations | 100 quoted authors. One who has both protected and public posts in it counts twice |
 | A session | It ends with `session_full` after 100,000 posts, and with `too_slow` if it falls 20,000 posts, reposts and deletions behind the whole site. It's dropped if it reads nothing for a minute while the server is waiting to write |
 
-The server uses one core, and every session looks at every post. That took about 10 ms a post for each 1,000 sessions when it was measured, and less in a burst.
+The server uses one core, and every session looks at every post. That took about 10 ms a post for each 1,000 sessions when it was measured, and less in a burst. At the end of the longest chain of quotations, it took up to 30 ms.
+
+The server admits one session for each 512 KB of its memory limit, which suits sessions of a few thousand posts. If many grow well past that and memory runs short, those that need more are reset, with no `BYE` and no more withdrawals.
 
 ## What's proved, and what's tested
 Proved of a session's feed (src/feed.stet), for each post, repost or deletion that it looks at:
@@ -103,6 +105,6 @@ The rest is only tested:
 - Parsing a line, and the wording of each line that's sent, including the marks on a post.
 - That a waiting session is woken by a new event, and that replies and `BYE` are sent.
 - That a password is checked against the right account's, and the limits on guessing, sign-ups, pace and sizes.
-- That confirmed changes survive a crash, that `ERR` is true when the disk fails, and that things can be taken back when the disk or the memory is full.
+- That confirmed changes survive a crash, that `ERR` is true when the disk fails, and that things can be taken back when the disk or the memory is full. A new block then works only while the store's reserve lasts.
 
-src/commands.tests compares random histories with a plain model, and src/main.tests runs the whole server with races and disk faults. test/ runs the built program with 1,000 sessions, with a session of 100,000 posts, and with its memory full. The limit of 100,000 accounts isn't tested.
+src/commands.tests compares random histories with a plain model, and src/main.tests runs the whole server with races and disk faults. test/ runs the built program with 1,000 sessions, with a session of 100,000 posts, and with its memory full. The limit of 100,000 accounts has only been tried by hand.
