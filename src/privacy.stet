@@ -68,6 +68,8 @@ pub fn others_relation_changes_no_reply(
   spec was = state
   before = reply_to(state, user, command)
   _ = commands.run(edit state, one, :relate(relation, other)) catch _ { return true }
+
+  // Each thing that a reply to this user depends on is as it was.
   prove state.graph.follow_count(user) == was.graph.follow_count(user)
   prove state.graph.block_count(user) == was.graph.block_count(user)
   prove state.post_count(user) == was.post_count(user)
