@@ -626,6 +626,85 @@ test "a quotation of a protected post reaches only its author's approved followe
   })
 }
 
+// ## Protected conversations
+
+const circle: List<Text> = ["ann", "bob", "cat", "dan"]
+
+// Each of the four follows the others, and Ann has approved all but Cat.
+fn with_circle(scenario: fn()) {
+  with_server(() => {
+    for name in circle { sign_up([name]) }
+    for name in circle {
+      for other in circle.filter(other => other != name) { confirm(name, ["FOLLOW {other}"]) }
+    }
+
+    confirm("ann", ["APPROVE bob", "APPROVE dan"])
+    scenario()
+  })
+}
+
+// Expects a request to be accepted, and to push this line to these readers and nothing to the rest
+// of the circle.
+fn reaches(sender: Str, request: Str, readers: [Str], push: Str) {
+  (reply, own_push) = send(sender, request).cut('\n')
+  expect reply == "OK" or push.starts_with("POST {reply.trim_prefix("OK ")} ")
+  for name in circle {
+    pushed: Text = if name == sender { own_push else "" } else { receive(name) }
+    expect pushed == if readers.has(name) { push } else { "" }
+  }
+}
+
+test "a conversation stays protected down replies and quotations, past deletions and a restart" {
+  with_circle(() => {
+    approved = ["ann", "bob", "dan"]
+    reaches("ann", "PROTECTED POST I'm ill", approved, "POST 1 ann protected :I'm ill")
+    reaches("bob", "REPLY 1 is it serious?", approved, "POST 2 bob reply_to=1 :is it serious?")
+    reaches("ann", "REPLY 2 yes", approved, "POST 3 ann reply_to=2 :yes")
+    reaches("bob", "REPLY 3 get well", approved, "POST 4 bob reply_to=3 :get well")
+    reaches("bob", "REPLY 4 soon", approved, "POST 5 bob reply_to=4 :soon")
+
+    reaches("bob", "QUOTE 1 send flowers", approved, "POST 6 bob quotes=1 :send flowers")
+    reaches("dan", "REPLY 6 where to?", approved, "POST 7 dan reply_to=6 :where to?")
+    reaches("dan", "REPOST 5", [], "")
+    reaches("dan", "QUOTE 5 same", approved, "POST 8 dan quotes=5 :same")
+    for line in ["REPLY 5 hi", "QUOTE 7 hi", "REPOST 3"] {
+      expect send("cat", line) == "ERR no_such_post"
+    }
+
+    reaches("ann", "DELETE 1", approved, "WITHDRAW 1")
+    reaches("bob", "DELETE 2", approved, "WITHDRAW 2")
+    power_loss()
+    start([])
+    for name in circle {
+      close(name)
+      log_in(name, name)
+    }
+
+    reaches("dan", "REPLY 5 any news?", approved, "POST 9 dan reply_to=5 :any news?")
+    confirm("ann", ["APPROVE cat"])
+    reaches("dan", "REPOST 9", ["cat"], "POST 9 dan reply_to=5 reposted_by=dan :any news?")
+  })
+}
+
+test "a reply needs the approval of everyone who made a protected post further up" {
+  with_circle(() => {
+    confirm("bob", ["APPROVE ann", "APPROVE cat"])
+    reaches("ann", "PROTECTED POST a", ["ann", "bob", "dan"], "POST 1 ann protected :a")
+    reaches("bob", "PROTECTED REPLY 1 b", ["ann", "bob"], "POST 2 bob protected reply_to=1 :b")
+    reaches("ann", "REPLY 2 c", ["ann", "bob"], "POST 3 ann reply_to=2 :c")
+    reaches("ann", "REPLY 3 d", ["ann", "bob"], "POST 4 ann reply_to=3 :d")
+  })
+}
+
+test "the blocks of someone who posted publicly further up don't reach a later reply" {
+  with_circle(() => {
+    confirm("ann", ["BLOCK cat"])
+    reaches("ann", "POST open", ["ann", "bob", "dan"], "POST 1 ann :open")
+    reaches("bob", "REPLY 1 one", ["ann", "bob", "dan"], "POST 2 bob reply_to=1 :one")
+    reaches("bob", "REPLY 2 two", ["ann", "bob", "cat", "dan"], "POST 3 bob reply_to=2 :two")
+  })
+}
+
 // ## Limits
 
 test "an account that floods the server is slowed, and others aren't" {
