@@ -178,15 +178,22 @@ spec fn ends_follow(user: Name, command: Command, reader: Name, author: Name) ->
     or (user == author and command == :relate(:block, reader))
 }
 
-// A reply or a quotation is of a post that its author may read, and carries that post's
-// restrictions.
+// A reply or a quotation is of a post that its author may read. A quotation carries all of that
+// post's restrictions. A reply carries those of that post's author, and all of its protections.
 spec fn is_as_drafted(state: State, author: Name, draft: Draft, post: Post) -> Bool {
   is_linked = match draft.kind {
     :standalone => post.link is :standalone
     :reply_to(id) => state.stored_post(id) is some(parent)
       and audience.is_permitted(state.graph, author, parent)
-      and post.link
-        == :reply_to(id, Party { name: parent.author, is_protected: parent.is_protected })
+      and post.link is :reply_to(linked, answered)
+      and linked == id
+      and answered == Party { name: parent.author, is_protected: parent.is_protected }
+      and every party: Party {
+        post.carries(party)
+          == (party == Party { name: author, is_protected: draft.is_protected }
+            or party == answered
+            or (party.is_protected and parent.carries(party)))
+      }
     :quote_of(id) => state.stored_post(id) is some(quoted)
       and audience.is_permitted(state.graph, author, quoted)
       and post.link is :quote_of(linked, parties)

@@ -47,10 +47,13 @@ fn Model.are_apart(self, a: User, b: User) -> Bool { @blocks.has((a, b)) or @blo
 
 fn Model.is_live(self, id: Int) -> Bool { 1 <= id <= @posts.size and not @posts[id - 1].is_deleted }
 
-fn Model.author_objects(self, reader: User, id: Int) -> Bool {
+fn Model.lacks_approval(self, reader: User, id: Int) -> Bool {
   post = @posts[id - 1]
-  @are_apart(reader, post.author)
-    or (post.is_protected and reader != post.author and not @approvals.has((reader, post.author)))
+  post.is_protected and reader != post.author and not @approvals.has((reader, post.author))
+}
+
+fn Model.author_objects(self, reader: User, id: Int) -> Bool {
+  @are_apart(reader, @posts[id - 1].author) or @lacks_approval(reader, id)
 }
 
 fn Model.is_hidden(self, reader: User, id: Int) -> Bool {
@@ -58,6 +61,14 @@ fn Model.is_hidden(self, reader: User, id: Int) -> Bool {
   @author_objects(reader, id)
     or (post.kind is :reply and @author_objects(reader, post.target))
     or (post.kind is :quote and @is_hidden(reader, post.target))
+    or @is_protected_above(reader, id)
+}
+
+// Whether any post further up was protected by someone who hasn't approved the reader.
+fn Model.is_protected_above(self, reader: User, id: Int) -> Bool {
+  post = @posts[id - 1]
+  post.kind is not :post
+    and (@lacks_approval(reader, post.target) or @is_protected_above(reader, post.target))
 }
 
 fn Model.can_use(self, user: User, id: Int) -> Bool { @is_live(id) and not @is_hidden(user, id) }

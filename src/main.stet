@@ -12,6 +12,7 @@ import ./histories
 import ./privacy
 import ./state { database }
 import ./talk
+import ./threads
 
 data Options is cli.Cli {
   listen: net.Address,  // where clients connect

@@ -1,0 +1,59 @@
+// Proves that whatever is said in answer to a protected post stays among its author's approved
+// followers, after any history. Nothing calls these functions: main.stet imports this file so that
+// they're proved.
+import ./commands
+import ./feed { Feed }
+import ./names { Name }
+import ./posts { Party, PostId }
+import ./protocol { Command, Draft }
+import ./state { State }
+
+pub data Step { user: Name, command: Command }
+
+// The thread is the protected post, and each reply to or quotation of a post in the thread, even if
+// that's deleted later. No feed shows any of it to anyone else whom the author hasn't approved.
+pub fn protected_thread_stays_protected(
+  edit state: State,
+  author: Name,
+  first: Draft,
+  steps: [Step],
+  edit feed: Feed,
+) -> ProofOnly<Bool> fails nothing {
+  claim result
+
+  if not first.is_protected { return proof_only(true) }
+  _ = commands.run(edit state, author, :publish(first)) catch _ { return proof_only(true) }
+  var thread = Set.of([PostId(state.last_post_number)])
+  for step in steps {
+    invariant is_protected_by(state, thread, author)
+
+    run_step(edit state, edit thread, step, author)
+  }
+
+  if feed.position >= state.events.end { return proof_only(true) }
+  notices = feed.advance(state) catch _ { return proof_only(true) }
+  spec shows_thread = notices.any(notice => notice is :post(id, _, _) and thread.has(id))
+  spec is_approved = feed.reader == author or state.graph.has_approval(feed.reader, author)
+  proof_only(not shows_thread or is_approved)
+}
+
+// The thread's ids have all been used, and its remaining posts carry the author's protection.
+spec fn is_protected_by(state: State, thread: Set<PostId>, author: Name) -> Bool {
+  every id in thread {
+    Int(id) <= state.last_post_number
+      and if state.stored_post(id) is some(post) {
+        post.carries(Party { name: author, is_protected: true })
+      }
+  }
+}
+
+fn run_step(edit state: State, edit thread: Set<PostId>, step: Step, author: Name) {
+  claim if is_protected_by(old state, old thread, author) { is_protected_by(state, thread, author) }
+
+  _ = commands.run(edit state, step.user, step.command) catch _ { return }
+  if step.command is :publish(draft)
+      and draft.kind is :reply_to(id) | :quote_of(id)
+      and thread.has(id) {
+    _ = thread.add(PostId(state.last_post_number))
+  }
+}
