@@ -8,7 +8,6 @@ SPEC.md leaves these open. Each has the answer that the program gives.
 - **Is it a post or an account that's protected?** A post. Anyone who isn't blocked may follow an account, and its owner approves followers one by one.
 - **What does a reader get of a quotation, if they may not see the quoted post?** Nothing, not even the quoter's own words.
 - **Has a reader "seen" a post that came with a quotation?** Yes. It isn't sent again in that session, and it's withdrawn if it's deleted.
-- **How far down a thread does protection go?** One reply. A reply to a reply to a protected post is public unless it's marked `PROTECTED`, and nothing warns its author. It could instead carry all of the thread's restrictions, as a quotation does, but then everyone's blocks would hold for the whole thread.
 - **Does an approval open the author's older protected posts?** Yes. Ids count up, so a newly approved follower can read them all with `REPOST id`, as anyone can with old public posts. It could instead cover only later posts.
 - **How much of the server may one account use?** It may open any number of sessions, and store 50,000 posts, which is over 100 MB, or 350 MB as deep quotations. Sign-up is open, so a stranger can fill the memory, and then use up the reserve with blocks, after which others' new blocks get `ERR full`. Behind a proxy, they can take every connection too. Invitations or smaller quotas would stop that.
 - **Should the server admit many sessions, or guarantee long ones?** Many. With 128 MB, 190 sessions that each got every post began to be reset at about 10,000 posts. Allowing for 100,000 posts in each would admit about a tenth as many.
@@ -23,6 +22,8 @@ SPEC.md leaves these open. Each has the answer that the program gives.
 5. When a post is deleted, it's withdrawn from every connected reader who was shown it, and from nobody else.
 6. Nobody else can post as me, delete my posts, approve my followers or lift my blocks.
 7. What the server has confirmed, such as a block or a deletion, still holds after a crash.
+8. When I make a protected post, whatever is said in answer to it, however far down, reaches only me and the followers I've approved.
+9. In a thread with no protected post in it, a reply is restricted only by the blocks of its author and the person it answers.
 
 ## Other rules that a user would notice
 - A reply to a request comes after the pushes for all that happened before the request was read, and before the push that it causes. So PING tells a client that it's up to date.
@@ -36,6 +37,7 @@ SPEC.md leaves these open. Each has the answer that the program gives.
 - A repost isn't kept, and can't be undone. Repeating it reaches just the sessions that haven't had the post.
 - Deleting a post leaves its replies and quotations, which keep its restrictions.
 - A quotation brings only the post that it quotes, and not the rest of a chain.
-- `protected` on a line marks the author's own choice. A reply or a quotation without it may still be restricted by the post that it refers to.
+- `protected` on a line marks the author's own choice. A reply or a quotation without it may still be restricted by a post further up.
+- A saved post keeps the restrictions that it was saved with. Earlier versions gave a reply only those of its two parties, so such a reply may be public though a post further up is protected. New answers to it are then public too.
 - Repeating a follow, an approval or a block, or undoing a follow or a block that isn't there, gets `OK`.
 - Deleting, blocking, unfollowing and ending an approval may use the store's reserve, while it lasts, when the disk or the memory is otherwise full. With a memory limit under 112 MB, nobody can sign in once it's full.

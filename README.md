@@ -44,7 +44,7 @@ A post that's marked `quoted_in` comes just before the quotation that it belongs
 
 ## Who gets what
 - A post or a quotation goes to its author and their followers. A reply goes to its author, and to those who follow both its author and the person it answers. A repost goes to the reposter and their followers. Everyone counts as following themselves.
-- A post carries its author's *restrictions*: their blocks, in both directions, and their approval if it's protected. A reply also carries those of the person it answers, on the post that it answers. A quotation carries all that the quoted post does.
+- A post carries its author's *restrictions*: their blocks, in both directions, and their approval if it's protected. A reply also carries those of the person it answers, on the post that it answers, and every protection that that post carries. A quotation carries all that the quoted post does. So protection holds down any mix of replies and quotations, but the blocks of someone who only posted publicly further up a thread don't reach its later replies.
 - A reader who is ruled out by any of those isn't sent the post, and can't reply to it, repost it or quote it.
 - Feeds are live. There's no history for a reader who was away.
 

@@ -3,7 +3,7 @@
 import ./audience
 import ./graph { Graph }
 import ./names { Name }
-import ./posts { Link, Party, Post, PostId }
+import ./posts { Party, Post, PostId }
 import ./protocol { Command, Draft, Query, Relation }
 import ./refusals
 import ./rejection { Rejection }
@@ -202,6 +202,7 @@ spec fn is_as_drafted(state: State, author: Name, draft: Draft, post: Post) -> B
   }
 
   is_linked
+    and (draft.kind is :reply_to(_) or post.inherited.is_empty())
     and post.author == author
     and post.is_protected == draft.is_protected
     and post.body == draft.body
@@ -210,11 +211,16 @@ spec fn is_as_drafted(state: State, author: Name, draft: Draft, post: Post) -> B
 fn compose(state: State, author: Name, draft: Draft) -> Post {
   claim if succeeds { is_as_drafted(state, author, draft, result) }
 
-  link: Link = match draft.kind {
-    :standalone => :standalone
-    :reply_to(id) => :reply_to(id, state.readable_post(author, id).own_party())
-    :quote_of(id) => posts.quote_link(id, state.readable_post(author, id))
+  var post = Post { author, is_protected: draft.is_protected, body: draft.body }
+  match draft.kind {
+    :standalone => {}
+    :reply_to(id) => {
+      parent = state.readable_post(author, id)
+      post.link = :reply_to(id, parent.own_party())
+      post.inherited = posts.inherited_from(parent)
+    }
+    :quote_of(id) => post.link = posts.quote_link(id, state.readable_post(author, id))
   }
 
-  Post { author, is_protected: draft.is_protected, link, body: draft.body }
+  post
 }

@@ -27,7 +27,13 @@ pub type Link =
   | reply_to(id: PostId, party: Party)
   | quote_of(id: PostId, parties: List<Party>)
 
-pub data Post { author: Name, is_protected: Bool = false, link: Link = :standalone, body: Body }
+pub data Post {
+  author: Name,
+  is_protected: Bool = false,
+  link: Link = :standalone,
+  body: Body,
+  inherited: List<Party> = [],  // A reply's protections from further up its thread.
+}
 
 pub fn Post.own_party(self) -> Party { Party { name: @author, is_protected: @is_protected } }
 
@@ -35,17 +41,28 @@ pub spec fn Post.carries(self, party: Party) -> Bool {
   (party.name == @author and party.is_protected == @is_protected)
     or (@link is :reply_to(_, answered) and party == answered)
     or (@link is :quote_of(_, quoted) and quoted.has(party))
+    or @inherited.has(party)
 }
 
 // Everyone who has a say in who reads this post. Someone may be listed more than once.
 pub fn Post.parties(self) -> List<Party> {
   claim every party: Party { result.has(party) == @carries(party) }
 
-  match @link {
+  var parties: List<Party> = match @link {
     :standalone => [@own_party()]
     :reply_to(_, party) => [@own_party(), party]
-    :quote_of(_, parties) => parties + [@own_party()]
+    :quote_of(_, quoted) => quoted + [@own_party()]
   }
+
+  parties.extend(@inherited)
+  parties
+}
+
+// What a reply takes on besides the person it answers: every other protection that the answered
+// post carries. The blocks of those who posted publicly further up are left behind.
+pub fn inherited_from(parent: Post) -> List<Party> {
+  answered = parent.own_party()
+  Set.of(parent.parties().filter(party => party.is_protected and party != answered)).keys()
 }
 
 // A quotation carries all that the quoted post does, so restrictions hold down a chain of them.
