@@ -58,7 +58,7 @@ A post that's marked `quoted_in` comes just before the quotation that it belongs
 | A line | 4,096 bytes. The first has to come within 30 seconds, and any other has to end within 30 seconds of its start |
 | An account | 50,000 posts, 10,000 follows and 10,000 blocks. Bursts of 1,000 requests, and then 20 a second |
 | Sign-ups | 1,000 tries a day from one address, and 100,000 accounts in all |
-| A chain of quotations | 100 quoted authors. One who has both protected and public posts in it counts twice |
+| A reply or a quotation | It may take on the restrictions of 100 authors, or else gets `ERR too_deep`. One whose restrictions come from both a protected and a public post counts twice. A thread's length doesn't count |
 | A session | It ends with `session_full` after 100,000 posts, and with `too_slow` if it falls 20,000 posts, reposts and deletions behind the whole site. It's dropped if it reads nothing for a minute while the server is waiting to write |
 
 The server uses one core, and every session looks at every post. That took about 10 ms a post for each 1,000 sessions when it was measured, and less in a burst. At the end of the longest chain of quotations, it took up to 30 ms.

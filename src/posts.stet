@@ -3,7 +3,7 @@ import ./names { Name }
 import ./rejection { Rejection }
 
 const max_body_size = 2_000
-const max_quoted_parties = 100
+const max_parties_taken_on = 100  // By a reply or a quotation, from the post that it refers to.
 
 // Ids count up from 1, and are never used again.
 pub type PostId = distinct Int
@@ -62,12 +62,14 @@ pub fn Post.parties(self) -> List<Party> {
 // post carries. The blocks of those who posted publicly further up are left behind.
 pub fn inherited_from(parent: Post) -> List<Party> {
   answered = parent.own_party()
-  Set.of(parent.parties().filter(party => party.is_protected and party != answered)).keys()
+  parties = Set.of(parent.parties().filter(party => party.is_protected or party == answered))
+  if parties.size > max_parties_taken_on { fail Rejection.too_deep }
+  parties.keys().filter(party => party != answered)
 }
 
 // A quotation carries all that the quoted post does, so restrictions hold down a chain of them.
 pub fn quote_link(id: PostId, quoted: Post) -> Link {
   parties = Set.of(quoted.parties())
-  if parties.size > max_quoted_parties { fail Rejection.too_deep }
+  if parties.size > max_parties_taken_on { fail Rejection.too_deep }
   :quote_of(id, parties.keys())
 }

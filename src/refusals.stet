@@ -3,7 +3,7 @@
 import ./audience
 import ./graph { Graph }
 import ./names { Name }
-import ./posts { Post, PostId }
+import ./posts { Party, Post, PostId }
 import ./protocol { Command, DraftKind, Relation }
 import ./rejection { Rejection }
 import ./state { State }
@@ -35,6 +35,8 @@ spec fn against_post(state: State, user: Name, kind: DraftKind) -> Rejection? {
   match kind {
     :reply_to(id) | :quote_of(id) if not is_readable(state, user, id) => :no_such_post
     :quote_of(id) if state.stored_post(id) is some(quoted) and chain_size(quoted) > 100 => :too_deep
+    :reply_to(id) if state.stored_post(id) is some(parent) and thread_size(parent) > 100 =>
+      :too_deep
     else => if state.post_count(user) >= 50_000 { :over_quota } else { none }
   }
 }
@@ -45,3 +47,9 @@ spec fn is_readable(state: State, user: Name, id: PostId) -> Bool {
 
 // How many different parties a quotation of this post would quote.
 spec fn chain_size(post: Post) -> Int { Set.of(post.parties()).size }
+
+// How many a reply to it would take on: its author, and everyone whose protection it carries.
+spec fn thread_size(post: Post) -> Int {
+  author = Party { name: post.author, is_protected: post.is_protected }
+  Set.of(post.parties().filter(party => party == author or party.is_protected)).size
+}

@@ -15,7 +15,7 @@ pub type Rejection =
   | yourself
   | blocked
   | not_a_follower
-  | too_deep  // The chain of quotations has too many authors.
+  | too_deep  // The post would take on too many authors' restrictions.
   | too_fast
   | over_quota   // The account has as many of these as it may.
   | full         // The server has no room for more data.
