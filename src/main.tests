@@ -57,6 +57,14 @@ test "a short or common password is refused" {
   })
 }
 
+test "an account's own name is refused as its password, in any case" {
+  with_server(() => {
+    expect send("same", "SIGNUP margaret_w margaret_w") == "ERR weak_password"
+    expect send("capitals", "SIGNUP margaret_w Margaret_W") == "ERR weak_password"
+    expect send("longer", "SIGNUP margaret_w margaret_w likes tea") == "OK"
+  })
+}
+
 test "when two clients ask for a name at once, one gets it" {
   with_server(() => {
     replies =
