@@ -1,4 +1,5 @@
 // These tests run the real main on a simulated network, disk and clock.
+import random
 import tasks
 import server/scenarios {
   close, main_host, power_loss, send_sigterm, set_disk_fault, start, wait, write_bytes,
@@ -62,6 +63,36 @@ test "an account's own name is refused as its password, in any case" {
     expect send("same", "SIGNUP margaret_w margaret_w") == "ERR weak_password"
     expect send("capitals", "SIGNUP margaret_w Margaret_W") == "ERR weak_password"
     expect send("longer", "SIGNUP margaret_w margaret_w likes tea") == "OK"
+  })
+}
+
+// Spells each letter small or as a capital. A password is hashed in NFC, which has a second way to
+// write a capital K: the Kelvin sign.
+fn respell(name: Str, edit rng: random.Rng) -> Text {
+  var spelling = ""
+  for letter in name.chars {
+    capital = if letter == 'k' and rng.below(2) == 0 {
+      "\u{212a}"
+    } else {
+      "{letter}".upper_ascii()
+    }
+
+    spelling.add(if rng.below(2) == 0 { "{letter}" } else { capital })
+  }
+
+  spelling
+}
+
+test "no spelling of a name is accepted as its password, but one more character is" (seed: u64) {
+  var rng = random.new(seed), name = "k"
+  for _ in 0..7 + rng.below(23) {
+    name.push_char(Char("abcdefghijklmnopqrstuvwxyz0123456789_".bytes[rng.below(37)]))
+  }
+
+  spelling = respell(name, edit rng)
+  with_server(() => {
+    expect send("weak", "SIGNUP {name} {spelling}") == "ERR weak_password"
+    expect send("longer", "SIGNUP {name} {spelling}!") == "OK"
   })
 }
 
