@@ -12,7 +12,6 @@ SPEC.md leaves these open. Each has the answer that the program gives.
 - **How much of the server may one account use?** It may open any number of sessions, and store 50,000 posts, which is over 100 MB, or 350 MB as deep quotations. Sign-up is open, so a stranger can fill the memory, and then use up the reserve with blocks, after which others' new blocks get `ERR full`. Behind a proxy, they can take every connection too. Invitations or smaller quotas would stop that.
 - **Should the server admit many sessions, or guarantee long ones?** Many. With 128 MB, 190 sessions that each got every post began to be reset at about 10,000 posts. Allowing for 100,000 posts in each would admit about a tenth as many.
 - **Will it run behind a proxy?** It can't tell a proxy's clients apart. One of them can use up everyone's sign-ups for a day with 1,000 tries, or keep an account from signing in by guessing at it. The server could instead speak TLS itself.
-- **May a password be the account's own name?** Yes, if it's long enough and isn't a common one, although names are public.
 
 ## Rules that must always hold
 1. If I block someone, or they block me, neither of us is sent the other's posts, even through somebody else's repost or quotation.
@@ -41,3 +40,4 @@ SPEC.md leaves these open. Each has the answer that the program gives.
 - A saved post keeps the restrictions that it was saved with. Earlier versions gave a reply only those of its two parties, so such a reply may be public though a post further up is protected. New answers to it are then public too.
 - Repeating a follow, an approval or a block, or undoing a follow or a block that isn't there, gets `OK`.
 - Deleting, blocking, unfollowing and ending an approval may use the store's reserve, while it lasts, when the disk or the memory is otherwise full. With a memory limit under 112 MB, nobody can sign in once it's full.
+- A password is compared with the name in Unicode's NFC form, as it's hashed. So the Kelvin sign counts as a K.

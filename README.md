@@ -52,7 +52,7 @@ A post that's marked `quoted_in` comes just before the quotation that it belongs
 | What | Limit |
 |-|-|
 | A name | 1 to 30 of `a`-`z`, `0`-`9` and `_` |
-| A password | At least 8 characters, and not a common one |
+| A password | At least 8 characters, not a common one, and not the account's name, ignoring the case of A to Z. That's checked only at sign-up |
 | Wrong passwords | 5 for one account from one address. LOGIN then gets `ERR try_later`, even with the right password, apart from one try every 1.5 seconds. After about 30 wrong ones, it's one every 30 seconds. Open sessions aren't affected |
 | A post's text | 2,000 bytes, not blank, with no control characters or marks that change the text's direction |
 | A line | 4,096 bytes. The first has to come within 30 seconds, and any other has to end within 30 seconds of its start |

@@ -1,5 +1,6 @@
 // Works out whose connection this is, from its first line.
 import net
+import unicode
 import server/account
 import server/credentials
 import server/listener
@@ -29,6 +30,9 @@ pub fn identify(connection: listener.Connection, greeting: Greeting) -> Name fai
 
 fn sign_up(source: u64, name: Name, password: Str) -> Name {
   if not rate.spend(sign_ups_per_address, "{source}", 1) { fail Rejection.too_fast }
+
+  // Names are public. The password is compared in NFC, which is how it's hashed.
+  if unicode.nfc(password).equals_no_case_ascii(name) { fail Rejection.weak_password }
   hash = account.check_and_hash(password, account.PasswordRules {}) catch failure {
     fail if failure.status == 400 { Rejection.weak_password } else { Rejection.try_later }
   }
