@@ -11,10 +11,10 @@ LARGEST = "x" * 2000
 
 class Client:
     @staticmethod
-    async def open(verb, name):
+    async def open(verb, name, password="correct horse"):
         client = Client()
         client.reader, client.writer = await asyncio.open_connection("127.0.0.1", PORT)
-        await client.confirm(f"{verb} {name} correct horse")
+        await client.confirm(f"{verb} {name} {password}")
         return client
 
     def send(self, lines):
