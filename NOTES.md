@@ -1,17 +1,7 @@
 # Notes
 
 ## Open questions
-SPEC.md leaves these open. Each has the answer that the program gives.
-
-- **Does a reply reach the person it answers?** Only if they follow its author, since replies "go to those who follow both parties". There is no separate stream of mentions.
-- **Is "follows both parties" a restriction that a repost carries?** No. A reposted or quoted reply goes to the followers of whoever passed it on. Both parties' blocks and protection still hold.
-- **Is it a post or an account that's protected?** A post. Anyone who isn't blocked may follow an account, and its owner approves followers one by one.
-- **What does a reader get of a quotation, if they may not see the quoted post?** Nothing, not even the quoter's own words.
-- **Has a reader "seen" a post that came with a quotation?** Yes. It isn't sent again in that session, and it's withdrawn if it's deleted.
-- **Does an approval open the author's older protected posts?** Yes. Ids count up, so a newly approved follower can read them all with `REPOST id`, as anyone can with old public posts. It could instead cover only later posts.
-- **How much of the server may one account use?** It may open any number of sessions, and store 50,000 posts, which is over 100 MB, or 350 MB as deep quotations. Sign-up is open, so a stranger can fill the memory, and then use up the reserve with blocks, after which others' new blocks get `ERR full`. Behind a proxy, they can take every connection too. Invitations or smaller quotas would stop that.
-- **Should the server admit many sessions, or guarantee long ones?** Many. With 128 MB, 190 sessions that each got every post began to be reset at about 10,000 posts. Allowing for 100,000 posts in each would admit about a tenth as many.
-- **Will it run behind a proxy?** It can't tell a proxy's clients apart. One of them can use up everyone's sign-ups for a day with 1,000 tries, or keep an account from signing in by guessing at it. The server could instead speak TLS itself.
+None.
 
 ## Rules that must always hold
 1. If I block someone, or they block me, neither of us is sent the other's posts, even through somebody else's repost or quotation.
@@ -21,7 +11,7 @@ SPEC.md leaves these open. Each has the answer that the program gives.
 5. When a post is deleted, it's withdrawn from every connected reader who was shown it, and from nobody else.
 6. Nobody else can post as me, delete my posts, approve my followers or lift my blocks.
 7. What the server has confirmed, such as a block or a deletion, still holds after a crash.
-8. When I make a protected post, whatever is said in answer to it, however far down, reaches only me and the followers I've approved.
+8. When I make a protected post, whatever is said in answer to it, however far down, reaches only me and the followers I've approved. That leaves out replies that an earlier version saved, and answers to them (below).
 9. In a thread with no protected post in it, a reply is restricted only by the blocks of its author and the person it answers.
 
 ## Other rules that a user would notice
@@ -29,13 +19,16 @@ SPEC.md leaves these open. Each has the answer that the program gives.
 - All sessions get events in the same order. But a session that's behind when the server ends it skips the remaining posts, and gets its withdrawals in the order that it was shown the posts. At a shutdown, it has about 3 seconds to read them.
 - A post's audience is judged as it's about to be sent to each session. A reader who has fallen behind gets it by the follows, approvals and blocks of that moment, and doesn't get it at all if it has been deleted.
 - Blocking, unfollowing or ending an approval doesn't withdraw what a reader was already shown. A later deletion still does.
-- An approved follower can be sent an older protected post, through a repost or a quotation.
+- Protection belongs to a post, and not to an account. Anyone who isn't blocked may follow, and an author approves followers one by one.
+- An approval opens the author's older protected posts too. The follower can be sent one through a repost or a quotation, or ask for it with `REPOST id`.
+- A reply reaches the person it answers only if they follow its author. There is no separate stream of mentions.
+- A reposted or quoted reply goes to the followers of whoever passed it on, whether or not they follow its two parties. Its restrictions still hold.
 - A post that you may not read, or someone else's post that you try to delete, gets `ERR no_such_post`, as a missing one does. Following someone across a block gets `ERR blocked`.
 - Ids count up across the whole site, so a gap shows that somebody posted, but not who or what.
 - You can reply to, repost or quote any post that you may read, even if this session wasn't shown it.
 - A repost isn't kept, and can't be undone. Repeating it reaches just the sessions that haven't had the post.
 - Deleting a post leaves its replies and quotations, which keep its restrictions.
-- A quotation brings only the post that it quotes, and not the rest of a chain.
+- A quotation brings only the post that it quotes, and not the rest of a chain. That post then counts as seen: it isn't sent again in the session, and it's withdrawn if it's deleted.
 - `protected` on a line marks the author's own choice. A reply or a quotation without it may still be restricted by a post further up.
 - A saved post keeps the restrictions that it was saved with. Earlier versions gave a reply only those of its two parties, so such a reply may be public though a post further up is protected. New answers to it are then public too.
 - Repeating a follow, an approval or a block, or undoing a follow or a block that isn't there, gets `OK`.

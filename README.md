@@ -20,6 +20,8 @@ Connect from two terminals, as with `nc 127.0.0.1 9000`. The server's lines are 
 
 The server doesn't speak TLS, and anyone who can reach it can sign up. On a public network, put a TLS proxy in front of it. All clients then have the proxy's address and share the limits on sign-ups and wrong passwords, so the proxy has to limit each client's connections.
 
+**Strangers who can reach the server can fill it, after which new blocks may get `ERR full`.** Sign-up is open, and each account may open any number of sessions and store over 100 MB of posts, or 350 MB as deep quotations or replies.
+
 ## The protocol
 Lines are UTF-8, and end with LF or CR LF. The first is `SIGNUP name password` or `LOGIN name password`, and the connection closes if that fails. A *session* is one signed-in connection, and an account may have several.
 
@@ -56,14 +58,15 @@ A post that's marked `quoted_in` comes just before the quotation that it belongs
 | Wrong passwords | 5 for one account from one address. LOGIN then gets `ERR try_later`, even with the right password, apart from one try every 1.5 seconds. After about 30 wrong ones, it's one every 30 seconds. Open sessions aren't affected |
 | A post's text | 2,000 bytes, not blank, with no control characters or marks that change the text's direction |
 | A line | 4,096 bytes. The first has to come within 30 seconds, and any other has to end within 30 seconds of its start |
+| The first line | One that looks like an HTTP request is closed with no reply, to keep browsers out. So a password can't be `HTTP/1.1` or the like, as in `SIGNUP h HTTP/1.1` |
 | An account | 50,000 posts, 10,000 follows and 10,000 blocks. Bursts of 1,000 requests, and then 20 a second |
 | Sign-ups | 1,000 tries a day from one address, and 100,000 accounts in all |
 | A reply or a quotation | It may take on the restrictions of 100 authors, or else gets `ERR too_deep`. One whose restrictions come from both a protected and a public post counts twice. A thread's length doesn't count |
 | A session | It ends with `session_full` after 100,000 posts, and with `too_slow` if it falls 20,000 posts, reposts and deletions behind the whole site. It's dropped if it reads nothing for a minute while the server is waiting to write |
 
-The server uses one core, and every session looks at every post. That took about 10 ms a post for each 1,000 sessions when it was measured, and less in a burst. At the end of the longest chain of quotations, it took up to 30 ms.
+The server uses one core, and every session looks at every post. That took about 10 ms a post for each 1,000 sessions when it was measured, and less in a burst. At the end of the longest chain of quotations, it took up to 30 ms. A reply that carries 100 authors' protection took about 30 ms more than a plain post.
 
-The server admits one session for each 512 KB of its memory limit, which suits sessions of a few thousand posts. If many grow well past that and memory runs short, those that need more are reset, with no `BYE` and no more withdrawals.
+The server admits one session for each 512 KB of its memory limit, which suits sessions of a few thousand posts. If many grow well past that and memory runs short, those that need more are reset, with no `BYE` and no more withdrawals. With 128 MB, 190 sessions that each got every post began to be reset at about 10,000 posts.
 
 ## What's proved, and what's tested
 Proved of a session's feed (src/feed.stet), for each post, repost or deletion that it looks at:
@@ -85,6 +88,8 @@ Proved of each command (src/commands.stet):
 - A reply or a quotation is of a post that its author may read, and carries the restrictions that are listed above.
 - Each post, repost and deletion is added to the log that the feeds read, and `OK id` has the new post's id.
 
+Proved of a thread, after any history of commands (src/threads.stet): a protected post, and every reply or quotation that descends from it, is shown only to its author and to followers whom they approve at that moment, even once posts in between are deleted. That leaves out threads that an earlier version saved, which are only tested.
+
 Proved about private data (src/commands.stet, src/privacy.stet):
 - Each of the four listings holds all of the asker's own relations of that kind, in order, and nothing else.
 - Someone else's post that you may not read gets the same replies as one that's deleted or never existed.
@@ -104,7 +109,7 @@ The proofs assume that the store and the listener work as documented. They don't
 The rest is only tested:
 - Parsing a line, and the wording of each line that's sent, including the marks on a post.
 - That a waiting session is woken by a new event, and that replies and `BYE` are sent.
-- That a password is checked against the right account's, and the limits on guessing, sign-ups, pace and sizes.
+- That a weak password is refused, that a password is checked against the right account's, and the limits on guessing, sign-ups, pace and sizes.
 - That confirmed changes survive a crash, that `ERR` is true when the disk fails, and that things can be taken back when the disk or the memory is full. A new block then works only while the store's reserve lasts.
 
-src/commands.tests compares random histories with a plain model, and src/main.tests runs the whole server with races and disk faults. test/ runs the built program with 1,000 sessions, with a session of 100,000 posts, and with its memory full. The limit of 100,000 accounts has only been tried by hand.
+src/commands.tests compares random histories with a plain model, and src/main.tests runs the whole server with races and disk faults. test/ runs the built program with 1,000 sessions, with a session of 100,000 posts, with the deepest thread, with an earlier version's data, and with its memory full. The limit of 100,000 accounts has only been tried by hand.
