@@ -13,6 +13,9 @@ None.
 7. What the server has confirmed, such as a block or a deletion, still holds after a crash.
 8. When I make a protected post, whatever is said in answer to it, however far down, reaches only me and the followers I've approved. That leaves out replies that an earlier version saved, and answers to them (below).
 9. In a thread with no protected post in it, a reply is restricted only by the blocks of its author and the person it answers.
+10. If I keep asking for history, I get every post that belongs in my feed and that this session hasn't had, newest first, with none skipped and none twice.
+11. History never shows me a post that I couldn't be sent live, and what it shows me is withdrawn if it's deleted.
+12. Nobody else can undo my repost, and a confirmed repost or undoing holds after a crash.
 
 ## Other rules that a user would notice
 - A reply to a request comes after the pushes for all that happened before the request was read, and before the push that it causes. So PING tells a client that it's up to date.
@@ -20,17 +23,21 @@ None.
 - A post's audience is judged as it's about to be sent to each session. A reader who has fallen behind gets it by the follows, approvals and blocks of that moment, and doesn't get it at all if it has been deleted.
 - Blocking, unfollowing or ending an approval doesn't withdraw what a reader was already shown. A later deletion still does.
 - Protection belongs to a post, and not to an account. Anyone who isn't blocked may follow, and an author approves followers one by one.
-- An approval opens the author's older protected posts too. The follower can be sent one through a repost or a quotation, or ask for it with `REPOST id`.
+- An approval opens the author's older protected posts too. The follower can be sent one through a repost or a quotation, or ask for it with HISTORY or `REPOST id`.
 - A reply reaches the person it answers only if they follow its author. There is no separate stream of mentions.
 - A reposted or quoted reply goes to the followers of whoever passed it on, whether or not they follow its two parties. Its restrictions still hold.
 - A post that you may not read, or someone else's post that you try to delete, gets `ERR no_such_post`, as a missing one does. Following someone across a block gets `ERR blocked`.
 - Ids count up across the whole site, so a gap shows that somebody posted, but not who or what.
 - You can reply to, repost or quote any post that you may read, even if this session wasn't shown it.
-- A repost isn't kept, and can't be undone. Repeating it reaches just the sessions that haven't had the post.
+- Repeating a repost reaches just the sessions that haven't had the post. If the repost had given way to 10,000 later ones, it makes a new entry in history.
+- UNREPOST changes only history. A session that's behind still gets the repost live.
+- One HISTORY only goes back in time. What a follow, an approval or a lifted block opens while it's being answered may wait for the next one, even if k is below n.
+- Pushes may come among the lines of a HISTORY, but never between a quoted post and its quotation.
+- A full session that has no entry due gets HISTORY's usual reply.
 - Deleting a post leaves its replies and quotations, which keep its restrictions.
 - A quotation brings only the post that it quotes, and not the rest of a chain. That post then counts as seen: it isn't sent again in the session, and it's withdrawn if it's deleted.
 - `protected` on a line marks the author's own choice. A reply or a quotation without it may still be restricted by a post further up.
 - A saved post keeps the restrictions that it was saved with. Earlier versions gave a reply only those of its two parties, so such a reply may be public though a post further up is protected. New answers to it are then public too.
 - Repeating a follow, an approval or a block, or undoing a follow or a block that isn't there, gets `OK`.
-- Deleting, blocking, unfollowing and ending an approval may use the store's reserve, while it lasts, when the disk or the memory is otherwise full. With a memory limit under 112 MB, nobody can sign in once it's full.
+- Deleting, undoing a repost, blocking, unfollowing and ending an approval may use the store's reserve, while it lasts, when the disk or the memory is otherwise full. With a memory limit under 112 MB, nobody can sign in once it's full.
 - A password is compared with the name in Unicode's NFC form, as it's hashed. So the Kelvin sign counts as a K.
