@@ -116,11 +116,12 @@ pub fn run(edit state: State, user: Name, command: Command) -> List<Text> {
 
   // The feeds are told of each post, repost and deletion, and of nothing else.
   claim state.is_logged_since(before)
+  spec is_news = command is :publish(_) | :repost(_) | :delete(_)
   claim if succeeds {
-    state.events.end == before.events.end + if command is :relate(_, _) { 0 } else { 1 }
+    state.events.end == before.events.end + if is_news { 1 } else { 0 }
   }
 
-  claim if succeeds and command is not :relate(_, _) {
+  claim if succeeds and is_news {
     match state.events.row(before.events.end) {
       some(:published(id)) => command is :publish(_)
         and Int(id) == before.last_post_number + 1
@@ -139,6 +140,7 @@ pub fn run(edit state: State, user: Name, command: Command) -> List<Text> {
     :relate(relation, other) => relate(edit state, user, relation, other)
     :publish(draft) => return ["{state.publish(compose(state, user, draft))}"]
     :repost(id) => state.repost(user, id)
+    :unrepost(id) => state.unrepost(user, id)
     :delete(id) => state.delete(user, id)
   }
 
@@ -148,7 +150,7 @@ pub fn run(edit state: State, user: Name, command: Command) -> List<Text> {
 // Whether the command takes something back, which has to work even when the server is full.
 pub fn is_retraction(command: Command) -> Bool {
   match command {
-    :relate(:unfollow | :unapprove | :block, _) | :delete(_) => true
+    :relate(:unfollow | :unapprove | :block, _) | :unrepost(_) | :delete(_) => true
     :relate(:follow | :approve | :unblock, _) | :publish(_) | :repost(_) => false
   }
 }

@@ -612,6 +612,22 @@ test "a reposted reply goes to the reposter's followers, but not across either p
   })
 }
 
+test "UNREPOST gets OK whatever the post, and withdraws nothing" {
+  with_server(() => {
+    sign_up(["ann", "bob", "reader"])
+    confirm("reader", ["FOLLOW bob"])
+    publish("ann", "POST news", 1)
+    publish("ann", "PROTECTED POST secret", 2)
+    publish("ann", "POST oops", 3)
+    _ = send("ann", "DELETE 3")
+    _ = send("bob", "REPOST 1")
+
+    confirm("bob", ["UNREPOST 1", "UNREPOST 1", "UNREPOST 2", "UNREPOST 3", "UNREPOST 999"])
+    expect send("bob", "UNREPOST x") == "ERR bad_id"
+    expect receive("reader") == "POST 1 ann reposted_by=bob :news"
+  })
+}
+
 // ## Quotations
 
 test "a quotation brings the quoted post, to a session that hasn't had it" {
@@ -749,7 +765,8 @@ test "the blocks of someone who posted publicly further up don't reach a later r
 test "an account that floods the server is slowed, and others aren't" {
   with_server(() => {
     sign_up(["ann", "bob"])
-    (request, reply) = each(("DELETE 1", "ERR no_such_post"), ("FOLLOWERS", "OK"))
+    (request, reply) =
+      each(("DELETE 1", "ERR no_such_post"), ("FOLLOWERS", "OK"), ("UNREPOST 1", "OK"))
     flood = "{request}\n".repeat(1_100)
     replies = write_bytes("ann", flood, 10s).bytes().utf8_lossy().lines()
     expect replies[..1_000].all(line => line == reply)

@@ -18,6 +18,7 @@ pub type Command =
   | relate(relation: Relation, other: Name)
   | publish(Draft)
   | repost(id: PostId)
+  | unrepost(id: PostId)
   | delete(id: PostId)
 
 pub type Relation = follow | unfollow | approve | unapprove | block | unblock
@@ -51,6 +52,7 @@ pub fn parse_request(line: [u8]) -> Request {
     "BLOCK" => :command(:relate(:block, parse_name(arguments)))
     "UNBLOCK" => :command(:relate(:unblock, parse_name(arguments)))
     "REPOST" => :command(:repost(parse_id(arguments)))
+    "UNREPOST" => :command(:unrepost(parse_id(arguments)))
     "DELETE" => :command(:delete(parse_id(arguments)))
     "PROTECTED" => :command(:publish(parse_draft(arguments, is_protected: true)))
     else => :command(:publish(parse_draft(text, is_protected: false)))
@@ -89,6 +91,7 @@ expect parse_greeting("SIGNUP {"a".repeat(31)} password") fails :bad_name
 expect parse_greeting("SIGNUP") fails :bad_name
 expect parse_greeting("") fails :unknown_command
 expect parse_request("PING me") fails :bad_arguments
+expect parse_request("UNREPOST") fails :bad_id
 expect parse_request("DELETE -1") fails :bad_id
 expect parse_request("DELETE 99999999999999999999") fails :bad_id
 expect parse_request("POST  café: 👩‍👧") is :command(:publish(Draft { body: " café: 👩‍👧", .. }))

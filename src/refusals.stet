@@ -16,6 +16,7 @@ pub spec fn reason(state: State, user: Name, command: Command) -> Rejection? {
     :relate(relation, other) => against_relation(state.graph, user, relation, other)
     :publish(draft) => against_post(state, user, draft.kind)
     :repost(id) => if is_readable(state, user, id) { none } else { :no_such_post }
+    :unrepost(_) => none
     :delete(id) => if state.stored_post(id)?.author == user { none } else { :no_such_post }
   }
 }

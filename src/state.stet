@@ -9,6 +9,7 @@ import ./graph { Graph }
 import ./names { Name }
 import ./posts { Post, PostId }
 import ./rejection { Rejection }
+import ./reposts { Place, Reposts }
 
 const max_accounts = 100_000
 const max_posts_per_account = 50_000
@@ -26,6 +27,7 @@ pub type State {
   posts: store.Table<PostId, Post, store.InMemory, PostIndexes> = store.Table(),
   pub readonly last_post_number: Int = 0,
   pub readonly events: EventLog = EventLog(),
+  pub readonly reposts: Reposts = Reposts(),
 }
 
 pub State is store.Tables
@@ -128,11 +130,15 @@ pub fn State.publish(edit self, take post: Post) -> PostId {
   id
 }
 
-// A repost is only an event. It reaches whoever is connected, and nothing of it is kept.
+// Even a repost that's already kept reaches whoever is connected.
 pub fn State.repost(edit self, user: Name, id: PostId) {
   _ = @readable_post(user, id)
   @events.add(:reposted(id, user))
+  @reposts.add(user, id, Place { post_number: @last_post_number, event_number: @events.end })
 }
+
+// This doesn't look at the post, so it works on a hidden one, and gives nothing away about it.
+pub fn State.unrepost(edit self, user: Name, id: PostId) { @reposts.remove(user, id) }
 
 // Someone else's post is refused just as a missing one is, which gives nothing away about it.
 pub fn State.delete(edit self, user: Name, id: PostId) {
