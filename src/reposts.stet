@@ -33,6 +33,13 @@ pub fn Reposts.new() -> Reposts { Reposts {} }
 // The post that this person reposted at this place, if that repost is still kept.
 pub fn Reposts.at(self, by: Name, place: Place) -> PostId? { @kept.get((by, place))?.id }
 
+pub fn Reposts.newest(self, by: Name, before: Place?) -> (Place, PostId)? {
+  var older = @kept.all().under(by)
+  if before is some(place) { older = older.before((by, place)) }
+  (key, repost) = try older.reversed().limit(1).to_list().first()
+  (key.1, repost.id)
+}
+
 // A repost that's repeated keeps its first place.
 pub fn Reposts.add(edit self, by: Name, id: PostId, place: Place) {
   if @kept.find(it => it.post, (by, id)) is not none { return }

@@ -111,6 +111,10 @@ pub fn State.has_post(self, id: PostId) -> Bool { @posts.has(id) }
 
 pub fn State.post(self, id: PostId) -> Post? { @posts.get(id) }
 
+pub fn State.newest_post(self, author: Name, before: PostId?) -> PostId? {
+  @posts.all_with_key(it => it.author, author).before(before).reversed().limit(1).keys().first()
+}
+
 // A post that the user may not read is refused just as a missing one is.
 pub fn State.readable_post(self, user: Name, id: PostId) -> Post {
   post = @posts.get(id) else fail Rejection.no_such_post

@@ -1,0 +1,65 @@
+import ./posts { Post }
+
+fn State.post_as(edit self, author: Name) { _ = @publish(Post { author, body: "hello" }) }
+
+// Takes every step that's left, and describes what each one gave.
+fn Scroll.rest(edit self, state: State) -> List<Text> {
+  var steps = List<Text>()
+  while not @is_finished() {
+    steps.push(match @step(state) {
+      none => "-"
+      some(Entry { source: :posts_by(name), id, .. }) => "{name} posted {id}"
+      some(Entry { source: :reposts_by(name), id, .. }) => "{name} reposted {id}"
+    })
+  }
+
+  steps
+}
+
+fn started(reader: Name, state: State) -> Scroll {
+  var scroll = Scroll(reader)
+  scroll.start(state)
+  scroll
+}
+
+test "entries come newest first, and a stranger's take no steps" {
+  var state = State.new()
+  state.graph.follow("cat", "ann")
+  state.post_as("ann")
+  state.post_as("anna")
+  state.repost("cat", PostId(2))
+  state.repost("anna", PostId(1))
+  state.repost("ann", PostId(2))
+  state.repost("cat", PostId(1))
+  state.post_as("cat")
+  state.post_as("ann")
+  state.repost("cat", PostId(2))
+
+  var scroll = started("cat", state)
+  expect scroll.rest(state) == [
+    "ann posted 4", "cat posted 3", "cat reposted 1", "ann reposted 2", "cat reposted 2",
+    "ann posted 1",
+  ]
+}
+
+test "a repost that's undone along the way doesn't come, even if it's made again" {
+  var state = State.new()
+  for _ in 0..2 { state.post_as("ann") }
+  for id in 1..=2 { state.repost("cat", PostId(id)) }
+
+  var scroll = started("cat", state)
+  state.unrepost("cat", PostId(2))
+  if each(false, true) { state.repost("cat", PostId(2)) }
+  expect scroll.rest(state) == ["-", "cat reposted 1"]
+}
+
+test "someone who's unfollowed along the way takes one step, however much they posted" {
+  var state = State.new()
+  state.graph.follow("cat", "ann")
+  state.post_as("cat")
+  for _ in 0..100 { state.post_as("ann") }
+
+  var scroll = started("cat", state)
+  state.graph.unfollow("cat", "ann")
+  expect scroll.rest(state) == ["-", "cat posted 1"]
+}
