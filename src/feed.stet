@@ -186,6 +186,17 @@ pub fn Feed.advance(edit self, state: State) -> List<Notice> fails FeedEnd {
   }
 }
 
+// Returns what the reader is to be sent for an entry in their history, which is judged just as if
+// it were happening now. That's nothing, or else ends with the entry's own post.
+pub fn Feed.recall(edit self, state: State, id: PostId, route: Route) -> List<Notice>
+    fails FeedEnd {
+  if @received.size >= max_received and @due_post(state, id, route) is not none {
+    fail FeedEnd.session_full
+  }
+
+  @offer(state, id, route)
+}
+
 // Shows a post if it's due. A quotation is preceded by the post that it quotes, if that's due too.
 fn Feed.offer(edit self, state: State, id: PostId, route: Route) -> List<Notice> {
   post = @admit(state, id, route) else return []
@@ -199,9 +210,15 @@ fn Feed.offer(edit self, state: State, id: PostId, route: Route) -> List<Notice>
   notices
 }
 
-// Returns the post and counts it as shown, if it's new to this session and the reader is in its
-// audience.
+// Returns the post and counts it as shown, if it's due.
 fn Feed.admit(edit self, state: State, id: PostId, route: Route) -> Post? {
+  post = try @due_post(state, id, route)
+  @received[id] = :shown
+  post
+}
+
+// Returns the post if it's new to this session and the reader is in its audience.
+fn Feed.due_post(self, state: State, id: PostId, route: Route) -> Post? {
   if @received.has(id) { return none }
   post = try state.post(id)  // It may have been deleted before this reader got to it.
   is_in_audience = match route {
@@ -210,9 +227,7 @@ fn Feed.admit(edit self, state: State, id: PostId, route: Route) -> Post? {
     :quoted_in(_) => audience.may_read(state.graph, @reader, post)
   }
 
-  if not is_in_audience { return none }
-  @received[id] = :shown
-  post
+  if is_in_audience { post } else { none }
 }
 
 // The posts that the reader has on show, and that have been deleted.

@@ -26,6 +26,18 @@ test "a feed ends once it has as many posts as it can remember" {
   expect feed.advance(state) fails :session_full
 }
 
+test "history ends a full feed only at an entry that's due" {
+  var state = State.new(), feed = Feed("ann", state)
+  for n in 1..max_received { feed.received[PostId(-n)] = :shown }
+  for _ in 0..2 { _ = state.publish(Post { author: "ann", body: "hello" }) }
+  hidden = state.publish(Post { author: "bob", is_protected: true, body: "secret" })
+
+  expect feed.recall(state, PostId(2), :direct).size == 1
+  expect feed.recall(state, PostId(2), :reposted_by("ann")).is_empty()
+  expect feed.recall(state, hidden, :reposted_by("ann")).is_empty()
+  expect feed.recall(state, PostId(1), :direct) fails :session_full
+}
+
 test "a slow reader doesn't get a protected post after losing their approval" {
   var state = State.new(), feed = Feed("bob", state)
   state.graph.follow("bob", "ann")

@@ -2,7 +2,7 @@
 import random
 import tasks
 import server/scenarios {
-  close, main_host, power_loss, send_sigterm, set_disk_fault, start, wait, write_bytes,
+  close, kill, main_host, power_loss, send_sigterm, set_disk_fault, start, wait, write_bytes,
 }
 
 with scenarios
@@ -760,13 +760,128 @@ test "the blocks of someone who posted publicly further up don't reach a later r
   })
 }
 
+// ## History
+
+fn expect_history(connection: Str, count: Int, lines: [Str]) {
+  expect send(connection, "HISTORY {count}") == lines.join("\n")
+}
+
+// Starts a new session on the named connection.
+fn reconnect(name: Str) {
+  close(name)
+  log_in(name, name)
+}
+
+const past_1 = "PAST 1 ann quoted_in=6 :one"
+const past_2 = "PAST 2 ann protected :two"
+const past_3_by_bob = "PAST 3 dan reposted_by=bob :three"
+const past_4 = "PAST 4 bob reply_to=1 :four"
+const past_6 = "PAST 6 bob quotes=1 :six"
+
+// Cat follows Ann and Bob, and is away while they post. Then the server is killed, and all come
+// back.
+fn with_missed_posts(scenario: fn()) {
+  with_server(() => {
+    for name in circle { sign_up([name]) }
+    confirm("cat", ["FOLLOW ann", "FOLLOW bob"])
+    close("cat")
+    confirm("bob", ["FOLLOW ann"])
+    confirm("ann", ["APPROVE bob"])
+    publish("ann", "POST one", 1)
+    publish("ann", "PROTECTED POST two", 2)
+    publish("dan", "POST three", 3)
+    for line in ["REPLY 1 four", "REPLY 3 five", "REPOST 3", "QUOTE 1 six"] {
+      _ = send("bob", line)
+    }
+
+    for line in ["POST seven", "DELETE 7"] { _ = send("ann", line) }
+
+    kill()
+    start([])
+    for name in ["ann", "bob", "dan"] { reconnect(name) }
+    log_in("cat", "cat")
+    scenario()
+  })
+}
+
+test "history goes further back each time, and picks up what a follow or an approval opens" {
+  with_missed_posts(() => {
+    expect receive("cat") == ""
+    expect_history("cat", 2, [past_1, past_6, past_3_by_bob, "OK 2"])
+    expect_history("cat", 2, [past_4, "OK 1"])
+    expect_history("cat", 2, ["OK 0"])
+
+    confirm("ann", ["APPROVE cat"])
+    confirm("cat", ["FOLLOW dan"])
+    expect receive("cat") == ""
+    expect_history("cat", 10, ["PAST 5 bob reply_to=3 :five", past_2, "OK 2"])
+
+    // What came as PAST counts as shown, in that session alone.
+    log_in("phone", "cat")
+    _ = send("ann", "REPOST 4")
+    expect receive("cat") == ""
+    expect receive("phone") == "POST 4 bob reply_to=1 reposted_by=ann :four"
+    _ = send("bob", "DELETE 5")
+    expect receive("cat") == "WITHDRAW 5" and receive("phone") == ""
+    expect_history("phone", 1, [past_1, past_6, "OK 1"])
+  })
+}
+
+test "a post comes by its newest entry, until that is undone or blocked" {
+  with_missed_posts(() => {
+    confirm("ann", ["APPROVE cat"])
+    confirm("cat", ["FOLLOW dan"])
+    for (name, line) in [
+      ("ann", "REPOST 4"),
+      ("bob", "DELETE 5"),
+      ("ann", "REPOST 3"),
+      ("bob", "REPOST 3"),
+    ] {
+      _ = send(name, line)
+    }
+
+    reconnect("cat")
+    expect_history("cat", 1, ["PAST 3 dan reposted_by=ann :three", "OK 1"])
+    confirm("ann", ["UNREPOST 3", "UNREPOST 4"])
+    confirm("dan", ["UNREPOST 3"])
+    for name in circle { expect receive(name) == "" }
+
+    reconnect("cat")
+    expect_history("cat", 10, [past_1, past_6, past_3_by_bob, past_4, past_2, "OK 4"])
+
+    confirm("ann", ["BLOCK cat"])
+    reconnect("cat")
+    expect_history("cat", 10, [past_3_by_bob, "OK 1"])
+
+    confirm("bob", ["UNREPOST 3"])
+    kill()
+    start([])
+    reconnect("cat")
+    expect_history("cat", 10, ["PAST 3 dan :three", "OK 1"])
+    confirm("cat", ["UNREPOST 2", "UNREPOST 7", "UNREPOST 999"])
+  })
+}
+
+test "HISTORY takes one number, from 1 to 100" {
+  with_server(() => {
+    sign_up(["ann"])
+    for line in ["HISTORY", "HISTORY 0", "HISTORY 101", "HISTORY x", "HISTORY 5 5"] {
+      expect send("ann", line) == "ERR bad_arguments"
+    }
+  })
+}
+
 // ## Limits
 
 test "an account that floods the server is slowed, and others aren't" {
   with_server(() => {
     sign_up(["ann", "bob"])
-    (request, reply) =
-      each(("DELETE 1", "ERR no_such_post"), ("FOLLOWERS", "OK"), ("UNREPOST 1", "OK"))
+    (request, reply) = each(
+      ("DELETE 1", "ERR no_such_post"),
+      ("FOLLOWERS", "OK"),
+      ("UNREPOST 1", "OK"),
+      ("HISTORY 100", "OK 0"),
+    )
     flood = "{request}\n".repeat(1_100)
     replies = write_bytes("ann", flood, 10s).bytes().utf8_lossy().lines()
     expect replies[..1_000].all(line => line == reply)

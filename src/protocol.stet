@@ -4,13 +4,17 @@ import ./names { Name }
 import ./posts { Body, Post, PostId }
 import ./rejection { Rejection }
 
+const max_history_count = 100
+
 // ## From a client
 
 // A connection's first line.
 pub type Greeting = sign_up(name: Name, password: Text) | log_in(name: Name, password: Text)
 
 // Each of its later lines.
-pub type Request = ping | quit | query(Query) | command(Command)
+pub type Request = ping | quit | history(HistoryCount) | query(Query) | command(Command)
+
+pub type HistoryCount = Int where 1 <= it <= max_history_count
 
 pub type Query = following | followers | approved | blocks
 
@@ -41,6 +45,7 @@ pub fn parse_request(line: [u8]) -> Request {
   match verb {
     "PING" => without_arguments(:ping, arguments)
     "QUIT" => without_arguments(:quit, arguments)
+    "HISTORY" => :history(parse_count(arguments))
     "FOLLOWING" => without_arguments(:query(:following), arguments)
     "FOLLOWERS" => without_arguments(:query(:followers), arguments)
     "APPROVED" => without_arguments(:query(:approved), arguments)
@@ -81,6 +86,11 @@ fn first_word(text: Str) -> (Str, Str) {
   (word, rest else "")
 }
 
+fn parse_count(word: Str) -> HistoryCount {
+  count = word.parse_digits(10) else fail Rejection.bad_arguments
+  HistoryCount.of(count) else fail Rejection.bad_arguments
+}
+
 fn parse_name(word: Str) -> Name { Name.of(word) else fail Rejection.bad_name }
 fn parse_id(word: Str) -> PostId { PostId(word.parse_digits(10) else fail Rejection.bad_id) }
 fn parse_body(text: Str) -> Body { Body.of(text) else fail Rejection.bad_text }
@@ -91,6 +101,12 @@ expect parse_greeting("SIGNUP {"a".repeat(31)} password") fails :bad_name
 expect parse_greeting("SIGNUP") fails :bad_name
 expect parse_greeting("") fails :unknown_command
 expect parse_request("PING me") fails :bad_arguments
+expect parse_request("HISTORY 1") == :history(1) and parse_request("HISTORY 100") == :history(100)
+
+expect parse_request(
+  "HISTORY {each("+5", "-1", " 5", "1_0", "99999999999999999999")}"
+) fails :bad_arguments
+
 expect parse_request("UNREPOST") fails :bad_id
 expect parse_request("DELETE -1") fails :bad_id
 expect parse_request("DELETE 99999999999999999999") fails :bad_id
@@ -114,14 +130,20 @@ pub fn error_line(reason: Rejection) -> Text { "ERR {reason.name}\n" }
 
 pub fn goodbye_line(reason: Str) -> Text { "BYE {reason}\n" }
 
-pub fn notice_line(notice: Notice) -> Text {
+// Whether a post is pushed as it happens, or was asked for with HISTORY.
+pub table Timing | verb: Str {
+  live           | "POST"
+  past           | "PAST"
+}
+
+pub fn notice_line(notice: Notice, timing: Timing = :live) -> Text {
   match notice {
-    :post(id, post, route) => post_line(id, post, route)
+    :post(id, post, route) => post_line(timing, id, post, route)
     :withdrawal(id) => "WITHDRAW {id}\n"
   }
 }
 
-fn post_line(id: PostId, post: Post, route: Route) -> Text {
+fn post_line(timing: Timing, id: PostId, post: Post, route: Route) -> Text {
   protection = if post.is_protected { " protected" } else { "" }
   link = match post.link {
     :standalone => ""
@@ -135,5 +157,5 @@ fn post_line(id: PostId, post: Post, route: Route) -> Text {
     :quoted_in(quotation) => " quoted_in={quotation}"
   }
 
-  "POST {id} {post.author}{protection}{link}{via} :{post.body}\n"
+  "{timing.verb} {id} {post.author}{protection}{link}{via} :{post.body}\n"
 }

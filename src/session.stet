@@ -5,13 +5,16 @@ import ./events { Event }
 import ./feed { Feed, FeedEnd, Notice, shows, withdraws }
 import ./names { Name }
 import ./posts { PostId }
-import ./protocol
+import ./protocol { Timing }
+import ./scroll { Entry, Scroll }
 import ./state { State }
 
 const batch_size = 16 << 10  // About the most that a session holds for a reader who has stalled.
+const steps_per_batch = 200  // Of history. Other sessions wait for these, even if none is sent.
 
 pub type Session {
   pub readonly feed: Feed,
+  pub readonly scroll: Scroll,
   pub readonly sent: ProofOnly<List<Notice>> = proof_only([]),
 }
   // A post is shown at most once and withdrawn at most once, just as the feed remembers.
@@ -41,7 +44,7 @@ pub fn Session.new(reader: Name, state: State) -> Session {
   claim result.feed.reader == reader and result.feed.position == state.events.end
   claim result.sent.is_empty()
 
-  Session { feed: Feed(reader, state) }
+  Session { feed: Feed(reader, state), scroll: Scroll(reader) }
 }
 
 // Moves past some events, and returns what the reader is to be sent because of them.
@@ -52,7 +55,7 @@ pub fn Session.next_batch(edit self, state: State) -> Batch {
 
   // The lines are those of the notices that it adds to `sent`.
   claim before.sent.is_prefix_of(@sent)
-  claim result.lines == lines_of(@sent[before.sent.size..])
+  claim result.lines == lines_of(@sent[before.sent.size..], :live)
 
   // None of them is a post that's deleted, across a block, or without approval.
   claim every notice in @sent[before.sent.size..] { is_allowed(state, @feed.reader, notice) }
@@ -76,7 +79,7 @@ pub fn Session.next_batch(edit self, state: State) -> Batch {
   var lines = ""
   spec var added = List<Notice>()
   while @feed.position < state.events.end and lines.size < batch_size {
-    invariant @sent == before.sent + added and lines == lines_of(added)
+    invariant @sent == before.sent + added and lines == lines_of(added, :live)
     invariant before.feed.position <= @feed.position <= max(before.feed.position, state.events.end)
 
     notices = @advance(state) catch reason { return Batch { lines, end: reason } }
@@ -113,6 +116,28 @@ fn Session.advance(edit self, state: State) -> List<Notice> fails FeedEnd {
   notices
 }
 
+pub fn Session.start_history(edit self, state: State) { @scroll.start(state) }
+
+// Goes some way back in history. Returns the lines to send, and how many entries they have.
+pub fn Session.next_past(edit self, state: State, wanted: Int) -> (Batch, Int) {
+  var lines = "", found = 0
+  for _ in 0..steps_per_batch {
+    if found >= wanted or lines.size >= batch_size or @scroll.is_finished() { break }
+    entry = @scroll.step(state) else continue
+    notices = @recall(state, entry) catch reason { return (Batch { lines, end: reason }, found) }
+    add_lines(edit lines, notices, :past)
+    if not notices.is_empty() { found += 1 }
+  }
+
+  (Batch { lines, end: none }, found)
+}
+
+fn Session.recall(edit self, state: State, entry: Entry) -> List<Notice> fails FeedEnd {
+  notices = @feed.recall(state, entry.id, entry.source.route())
+  @sent = proof_only(@sent + notices)
+  notices
+}
+
 // Returns the withdrawals that the reader is owed as the session ends. It doesn't go by the log,
 // which may have forgotten them.
 pub fn Session.last_withdrawals(edit self, state: State) -> Text {
@@ -121,7 +146,7 @@ pub fn Session.last_withdrawals(edit self, state: State) -> Text {
   claim @feed.reader == before.feed.reader
   claim @owes_no_withdrawal(state)
   claim before.sent.is_prefix_of(@sent)
-  claim result == lines_of(@sent[before.sent.size..])
+  claim result == lines_of(@sent[before.sent.size..], :live)
   claim every notice in @sent[before.sent.size..] {
     notice is :withdrawal(id) and state.stored_post(id) is none
   }
@@ -133,7 +158,7 @@ pub fn Session.last_withdrawals(edit self, state: State) -> Text {
   spec var added = List<Notice>()
   deleted = @feed.deleted_on_show(state)
   for at, id in deleted {
-    invariant @sent == before.sent + added and lines == lines_of(added)
+    invariant @sent == before.sent + added and lines == lines_of(added, :live)
     invariant every other: PostId {
       @is_on_show(other) == (before.is_on_show(other) and not deleted[..at].has(other))
     }
@@ -196,12 +221,12 @@ spec fn Session.only_adds_to(self, before: Session, state: State) -> Bool {
   }
 }
 
-spec fn lines_of(notices: [Notice]) -> [u8] {
-  notices.flat_map(notice => protocol.notice_line(notice).bytes)
+spec fn lines_of(notices: [Notice], timing: Timing) -> [u8] {
+  notices.flat_map(notice => protocol.notice_line(notice, timing).bytes)
 }
 
-fn add_lines(edit lines: Text, notices: [Notice]) {
-  claim lines == old lines + lines_of(notices)
+fn add_lines(edit lines: Text, notices: [Notice], timing: Timing = :live) {
+  claim lines == old lines + lines_of(notices, timing)
 
-  for notice in notices { lines.add(protocol.notice_line(notice)) }
+  for notice in notices { lines.add(protocol.notice_line(notice, timing)) }
 }

@@ -1,12 +1,12 @@
 // Handles one connection. A change gets its reply only once it's on disk.
 import net
+import tasks
 import server/listener
 import server/rate
 import server/saved_state
 import ./commands
 import ./feed { FeedEnd }
-import ./names { Name }
-import ./protocol { Request }
+import ./protocol { HistoryCount, Request }
 import ./rejection { Rejection }
 import ./session { Session }
 import ./sign_in
@@ -29,8 +29,9 @@ pub fn handle_connection(edit connection: listener.Connection) {
   claim before commands.run(_, user, _) { sign_in.identify returned user }
   claim before commands.answer(_, user, _) { sign_in.identify returned user }
 
-  // Only these two take lines from the session, and they send all that they take.
+  // Only these three take lines from the session, and they send all that they take.
   claim never uses Session.next_batch except [catch_up]
+  claim never uses Session.next_past except [send_past_batch]
   claim never uses Session.last_withdrawals except [send_last_withdrawals]
 
   connection.mark_idle()  // A shutdown doesn't wait for a connection that is between requests.
@@ -75,7 +76,7 @@ fn send_last_withdrawals(edit connection: listener.Connection, edit session: Ses
 
 fn serve_requests(edit connection: listener.Connection, edit session: Session) {
   // A request is carried out only after the pushes for all that happened before it was read.
-  claim before respond(_, _) {
+  claim before respond(_, _, _) {
     after read_line_or_news(_, _) returned _ { catch_up returned _ }
   }
 
@@ -96,12 +97,13 @@ fn serve_requests(edit connection: listener.Connection, edit session: Session) {
     }
 
     // The listener holds output back while more requests are waiting, and these may take a while.
-    if request is :query(_) | :command(_) { connection.flush() }
-    reply = protocol.ok_line(respond(session.feed.reader, request)) catch reason {
-      protocol.error_line(reason)
+    if request is not :ping | :quit { connection.flush() }
+    words = respond(edit connection, edit session, request) catch Rejection(reason) {
+      connection.send(protocol.error_line(reason))
+      continue
     }
 
-    connection.send(reply)
+    connection.send(protocol.ok_line(words))
     if request is :quit { return }
   }
 }
@@ -156,18 +158,58 @@ fn catch_up(edit connection: listener.Connection, edit session: Session) {
   }
 }
 
+// Sends up to `count` entries of history, and returns how many there were.
+fn send_history(
+  edit connection: listener.Connection,
+  edit session: Session,
+  count: HistoryCount,
+) -> Int {
+  session.start_history(database.state())
+  var sent = 0
+  loop {
+    sent += send_past_batch(edit connection, edit session, count - sent)
+    if sent == count or session.scroll.is_finished() { return sent }
+
+    // A long search holds up neither other sessions nor this one's pushes.
+    if not tasks.yield_now() { fail listener.EndReason.aborted }
+    catch_up(edit connection, edit session)
+    connection.flush()
+  }
+}
+
+// Returns how many entries it sent.
+fn send_past_batch(
+  edit connection: listener.Connection,
+  edit session: Session,
+  wanted: Int,
+) -> Int {
+  (batch, found) = session.next_past(database.state(), wanted)
+  connection.send(batch.lines)
+  if batch.end is some(reason) { fail reason }
+  found
+}
+
 // Returns the words that follow OK in the reply.
-fn respond(user: Name, request: Request) -> List<Text> {
+fn respond(
+  edit connection: listener.Connection,
+  edit session: Session,
+  request: Request,
+) -> List<Text> {
   // A command is run as it was given, and gets OK only once the store has confirmed it.
-  claim before commands.run(_, actor, command) { actor == user and request == :command(command) }
+  claim before commands.run(_, actor, command) {
+    actor == (old session).feed.reader and request == :command(command)
+  }
+
   claim if succeeds and request is :command(_) { saved_state.Database.change returned _ }
 
-  if request is :query(_) | :command(_) and not rate.spend(requests_per_account, user, 1) {
+  user = session.feed.reader
+  if request is not :ping | :quit and not rate.spend(requests_per_account, user, 1) {
     fail Rejection.too_fast
   }
 
   match request {
     :ping | :quit => []
+    :history(count) => ["{send_history(edit connection, edit session, count)}"]
     :query(query) => commands.answer(database.state(), user, query)
     :command(command) => state.change((next, tx) => {
       if commands.is_retraction(command) { tx.allow_when_full() }
