@@ -1,8 +1,9 @@
-// Runs generated histories through the parser, the commands and the feeds, and compares every line
-// with a plain model. The model is written from the rules in words, and calls none of that code. It
-// keeps deleted posts, and follows links back through them each time that it needs an answer.
+// Runs generated histories through the parser, the commands and the sessions, and compares every
+// line with a plain model. The model is written from the rules in words, and calls none of that
+// code. It keeps deleted posts, and follows links back through them each time that it needs an
+// answer.
 import random
-import ./feed { Feed }
+import ./session { Batch, Session }
 
 type User = ann | bob | cat | dan
 type Verb = follow | unfollow | approve | unapprove | block | unblock
@@ -15,7 +16,9 @@ type Action =
   | relate(Verb, User)
   | write(Kind, is_protected: Bool, Pick)
   | repost(Pick)
+  | unrepost(Pick)
   | delete(Pick)
+  | history(protocol.HistoryCount)
   | reconnect
 
 data Step { user: User, action: Action }
@@ -30,11 +33,15 @@ data ModelPost {
   is_deleted: Bool = false,
 }
 
+// A post, or someone's repost of it.
+data ModelEntry { id: Int, reposter: User? = none }
+
 type Model {
   follows: Set<(User, User)> = Set(),    // follower and author
   approvals: Set<(User, User)> = Set(),  // follower and author
   blocks: Set<(User, User)> = Set(),     // blocker and target
   posts: List<ModelPost> = [],
+  entries: List<ModelEntry> = [],  // In the order that they happened.
   shown: Set<(User, Int)> = Set(),
   pushed: List<(User, Text)> = [],
 }
@@ -73,20 +80,41 @@ fn Model.is_protected_above(self, reader: User, id: Int) -> Bool {
 
 fn Model.can_use(self, user: User, id: Int) -> Bool { @is_live(id) and not @is_hidden(user, id) }
 
-fn Model.push_post(edit self, reader: User, id: Int, via: Str) {
+fn Model.push_post(edit self, reader: User, verb: Str, id: Int, via: Str) {
   if not @is_live(id) or not @shown.add((reader, id)) { return }
   post = @posts[id - 1]
-  var line = "POST {id} {post.author.name}"
+  var line = "{verb} {id} {post.author.name}"
   if post.is_protected { line.add(" protected") }
   if post.kind is :reply { line.add(" reply_to={post.target}") }
   if post.kind is :quote { line.add(" quotes={post.target}") }
   @pushed.push((reader, "{line}{via} :text {id}\n"))
 }
 
-fn Model.deliver(edit self, reader: User, id: Int, via: Str) {
-  if @is_hidden(reader, id) or @shown.has((reader, id)) { return }
-  if @posts[id - 1].kind is :quote { @push_post(reader, @posts[id - 1].target, " quoted_in={id}") }
-  @push_post(reader, id, via)
+fn Model.is_in_feed(self, reader: User, entry: ModelEntry) -> Bool {
+  if entry.reposter is some(reposter) { return @is_fan(reader, reposter) }
+  post = @posts[entry.id - 1]
+  follows_both = post.kind is not :reply or @is_fan(reader, @posts[post.target - 1].author)
+  reader == post.author or (@is_fan(reader, post.author) and follows_both)
+}
+
+// Returns whether the entry was sent.
+fn Model.deliver(edit self, reader: User, verb: Str, entry: ModelEntry) -> Bool {
+  id = entry.id
+  if not @is_in_feed(reader, entry) or not @can_use(reader, id) or @shown.has((reader, id)) {
+    return false
+  }
+
+  if @posts[id - 1].kind is :quote {
+    @push_post(reader, verb, @posts[id - 1].target, " quoted_in={id}")
+  }
+
+  @push_post(reader, verb, id, entry.reposter.map(by => " reposted_by={by.name}") else "")
+  true
+}
+
+fn Model.announce(edit self, entry: ModelEntry) {
+  if not @entries.has(entry) { @entries.push(entry) }
+  for reader in User.all { _ = @deliver(reader, "POST", entry) }
 }
 
 fn Model.part(edit self, follower: User, author: User) {
@@ -121,23 +149,29 @@ fn Model.relate(edit self, user: User, verb: Verb, other: User) -> Text {
 fn Model.write(edit self, post: ModelPost) -> Text {
   if post.kind is not :post and not @can_use(post.author, post.target) { return "ERR no_such_post" }
   @posts.push(post)
-  for reader in User.all {
-    follows_both = post.kind is not :reply or @is_fan(reader, @posts[post.target - 1].author)
-    if reader == post.author or (@is_fan(reader, post.author) and follows_both) {
-      @deliver(reader, @posts.size, "")
-    }
-  }
-
+  @announce(ModelEntry { id: @posts.size })
   "OK {@posts.size}"
 }
 
 fn Model.repost(edit self, user: User, id: Int) -> Text {
   if not @can_use(user, id) { return "ERR no_such_post" }
-  for reader in User.all {
-    if @is_fan(reader, user) { @deliver(reader, id, " reposted_by={user.name}") }
+  @announce(ModelEntry { id, reposter: user })
+  "OK"
+}
+
+fn Model.unrepost(edit self, user: User, id: Int) -> Text {
+  @entries.retain(entry => entry != ModelEntry { id, reposter: user })
+  "OK"
+}
+
+// This looks through everything that ever happened, from the top each time.
+fn Model.history(edit self, user: User, count: Int) -> Text {
+  var sent = 0
+  for entry in @entries.reversed() {
+    if sent < count and @deliver(user, "PAST", entry) { sent += 1 }
   }
 
-  "OK"
+  "OK {sent}"
 }
 
 fn Model.delete(edit self, user: User, id: Int) -> Text {
@@ -152,35 +186,56 @@ fn Model.delete(edit self, user: User, id: Int) -> Text {
 
 // ## The comparison
 
-type Trial { state: State, feeds: List<Feed>, model: Model }
+type Trial { state: State, sessions: List<Session>, model: Model }
 
 fn Trial.new() -> Trial {
   var state = State.new()
   for user in User.all { state.add_account(Name(user.name), "hash") }
 
-  feeds = User.all.map(user => Feed(Name(user.name), state))
-  Trial { state, feeds, model: Model {} }
+  sessions = User.all.map(user => Session(Name(user.name), state))
+  Trial { state, sessions, model: Model {} }
 }
 
 // Runs a line on the real State, and expects the model's reply and pushes.
 fn Trial.compare(edit self, user: User, line: Str, model_reply: Str) {
-  :command(command) = protocol.parse_request(line) else panic("not a command: {line}")
-  reply = protocol.ok_line(run(edit @state, Name(user.name), command)) catch reason {
-    protocol.error_line(reason)
+  var pushed = List<(User, Text)>()
+  reply = match protocol.parse_request(line) {
+    :command(command) => protocol.ok_line(run(edit @state, Name(user.name), command)) catch reason {
+      protocol.error_line(reason)
+    }
+    :history(count) => "OK {@history(user, count, edit pushed)}\n"
+    else => panic("the model has no step for {line}")
   }
 
   expect reply == "{model_reply}\n"
 
-  var pushed = List<(User, Text)>()
   for reader in User.all {
-    edit feed = @feeds[Int(reader)]
-    while feed.position < @state.events.end {
-      for notice in feed.advance(@state) { pushed.push((reader, protocol.notice_line(notice))) }
+    edit session = @sessions[Int(reader)]
+    while session.feed.position < @state.events.end {
+      record(edit pushed, reader, session.next_batch(@state))
     }
   }
 
   expect pushed == @model.pushed
   @model.pushed.clear()
+}
+
+fn Trial.history(edit self, user: User, count: Int, edit pushed: List<(User, Text)>) -> Int {
+  edit session = @sessions[Int(user)]
+  session.start_history(@state)
+  var sent = 0
+  while sent < count and not session.scroll.is_finished() {
+    (batch, found) = session.next_past(@state, count - sent)
+    record(edit pushed, user, batch)
+    sent += found
+  }
+
+  sent
+}
+
+fn record(edit pushed: List<(User, Text)>, reader: User, batch: Batch) {
+  expect batch.end is none
+  for line in batch.lines.lines() { pushed.push((reader, "{line}\n")) }
 }
 
 // A pick from before the first post gives 0, which is no post's id.
@@ -198,9 +253,12 @@ fn Trial.run_step(edit self, user: User, action: Action) {
       @compare(user, line, @model.write(ModelPost { author: user, kind, is_protected, target }))
     }
     :repost(pick) => @compare(user, "REPOST {@id_of(pick)}", @model.repost(user, @id_of(pick)))
+    :unrepost(pick) =>
+      @compare(user, "UNREPOST {@id_of(pick)}", @model.unrepost(user, @id_of(pick)))
+    :history(count) => @compare(user, "HISTORY {count}", @model.history(user, count))
     :delete(pick) => @compare(user, "DELETE {@id_of(pick)}", @model.delete(user, @id_of(pick)))
     :reconnect => {
-      @feeds[Int(user)] = Feed(Name(user.name), @state)
+      @sessions[Int(user)] = Session(Name(user.name), @state)
       @model.shown.retain(((reader, _)) => reader != user)
     }
   }
@@ -214,11 +272,11 @@ test "generated histories agree with the model" (steps: List<Step>) {
 // Generated lists are short, and would seldom build a chain of posts among friends.
 test "long histories among friends agree with the model" (seed: u64) {
   var trial = Trial(), rng = random.new(seed)
-  for _ in 0..300 {
+  for _ in 0..400 {
     user = User.all[rng.below(4)]
     other = User.all[rng.below(4)]
     pick = Pick(rng.below(4))
-    trial.run_step(user, match rng.below(20) {
+    trial.run_step(user, match rng.below(26) {
       0..=3 => :relate(:follow, other)
       4..=5 => :relate(:approve, other)
       6..=7 => :relate(:unblock, other)
@@ -226,6 +284,9 @@ test "long histories among friends agree with the model" (seed: u64) {
       10..=14 => :write(Kind.all[rng.below(3)], rng.below(4) == 0, pick)
       15..=16 => :repost(pick)
       17..=18 => :delete(pick)
+      19 => :unrepost(pick)
+      20..=23 => :history(protocol.HistoryCount(1 + rng.below(4)))
+      24 => :history(100)
       else => :reconnect
     })
   }
