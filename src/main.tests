@@ -871,6 +871,104 @@ test "HISTORY takes one number, from 1 to 100" {
   })
 }
 
+test "a stalled HISTORY is judged as it goes on, and what it showed is withdrawn" {
+  with_server(() => {
+    sign_up(["ann", "bob", "cat"])
+    body = "x".repeat(2_000)
+    for id in 1..=100 { publish("ann", "PROTECTED POST {body}", id) }
+    confirm("bob", ["FOLLOW ann"])
+    confirm("ann", ["APPROVE bob"])
+    log_in("phone", "bob")
+
+    // Bob has stopped reading by the time that his FOLLOW is saved. So the server is then left
+    // waiting with the first posts, and has yet to judge the rest.
+    set_disk_fault(:slow(2s))
+    expect write_bytes("bob", "FOLLOW cat\nHISTORY 100\n", 1s).bytes().is_empty()
+    set_disk_fault(:ok)
+    wait(10s)
+
+    (name, line) = each(("ann", "BLOCK bob"), ("ann", "UNAPPROVE bob"), ("phone", "UNFOLLOW ann"))
+    confirm(name, [line])
+    for id in [100, 1] { expect send("ann", "DELETE {id}") == "OK\nWITHDRAW {id}" }
+
+    lines = receive("bob").lines()
+    shown = lines.size - 3
+    expect lines[0] == "OK" and 0 < shown < 99
+    for n in 1..=shown { expect lines[n] == "PAST {101 - n} ann protected :{body}" }
+
+    expect lines[shown + 1..] == ["WITHDRAW 100", "OK {shown}"]
+  })
+}
+
+test "a post that's reposted and deleted during a HISTORY is shown at most once, and withdrawn" {
+  with_server(() => {
+    sign_up(["ann", "bob", "cat"])
+    publish("ann", "POST news", 1)
+    confirm("cat", ["FOLLOW ann", "FOLLOW bob"])
+    (first, _, _) = simulate(
+      only: [],
+      () => tasks.all(
+        () => send("cat", "HISTORY 5"),
+        () => send("bob", "REPOST 1"),
+        () => send("ann", "DELETE 1"),
+      ),
+    )
+
+    lines = first.lines() + receive("cat").lines()
+    expect lines.join("|") is "OK 0" | "PAST 1 ann :news|OK 1|WITHDRAW 1"
+      | "PAST 1 ann reposted_by=bob :news|OK 1|WITHDRAW 1"
+      | "POST 1 ann reposted_by=bob :news|OK 0|WITHDRAW 1"
+      | "POST 1 ann reposted_by=bob :news|WITHDRAW 1|OK 0"
+  })
+}
+
+test "a post that two sessions repost at once is kept once, so one UNREPOST undoes it" {
+  with_server(() => {
+    sign_up(["ann", "bob"])
+    log_in("phone", "bob")
+    publish("ann", "POST news", 1)
+    _ = simulate(only: [], () => tasks.map(["bob", "phone"], device => send(device, "REPOST 1")))
+
+    reconnect("bob")
+    confirm("bob", ["UNREPOST 1"])
+    expect_history("bob", 5, ["OK 0"])
+  })
+}
+
+test "a repost stays in history when the reposter can no longer read it, and can still be undone" {
+  with_server(() => {
+    sign_up(["ann", "bob", "cat"])
+    publish("ann", "POST news", 1)
+    _ = send("bob", "REPOST 1")
+    confirm("ann", ["BLOCK bob"])
+    confirm("cat", ["FOLLOW bob"])
+    expect_history("cat", 5, ["PAST 1 ann reposted_by=bob :news", "OK 1"])
+
+    confirm("bob", ["UNREPOST 1"])
+    reconnect("cat")
+    expect_history("cat", 5, ["OK 0"])
+  })
+}
+
+test "a repost that's made after a restart is newer than one from before it" {
+  with_server(() => {
+    sign_up(["ann", "bob"])
+    for id in 1..=2 { publish("ann", "POST news", id) }
+    _ = send("bob", "REPOST 2")
+    power_loss()
+    start([])
+    reconnect("bob")
+    _ = send("bob", "REPOST 1")
+
+    reconnect("bob")
+    expect_history("bob", 5, [
+      "PAST 1 ann reposted_by=bob :news",
+      "PAST 2 ann reposted_by=bob :news",
+      "OK 2",
+    ])
+  })
+}
+
 // ## Limits
 
 test "an account that floods the server is slowed, and others aren't" {
@@ -942,6 +1040,21 @@ test "on a full disk nothing can be added, but anything can be taken back, and t
   })
 }
 
+test "on a full disk history can be read, and a repost can be undone" {
+  with_server(() => {
+    sign_up(["ann", "bob"])
+    for id in 1..=2 {
+      publish("ann", "POST news", id)
+      _ = send("bob", "REPOST {id}")
+    }
+
+    set_free_disk_space(0)
+    reconnect("bob")
+    confirm("bob", ["UNREPOST 2"])
+    expect_history("bob", 5, ["PAST 1 ann reposted_by=bob :news", "OK 1"])
+  })
+}
+
 test "a post whose sync fails is unconfirmed and isn't pushed, and the server carries on" {
   with_server(() => {
     sign_up(["ann", "bob"])
@@ -986,6 +1099,32 @@ test "whatever fails, OK means done, and any ERR but unconfirmed means not done"
     log_in("phone", "ann")
     answer = send("phone", question).lines()[0]
     if reply.starts_with("OK") {
+      expect answer == if_done
+    } else if reply is "" | "ERR unconfirmed" {
+      expect answer == if_done or answer == if_not_done
+    } else {
+      expect answer == if_not_done
+    }
+  })
+}
+
+// This runs many times, each with a different fault inside `simulate`.
+test "whatever fails, a confirmed repost or undoing holds, and a refused one doesn't" {
+  set_time_limit(120s)
+  with_server(() => {
+    sign_up(["ann"])
+    publish("ann", "POST one", 1)
+    (plain, reposted) = ("PAST 1 ann :one\nOK 1", "PAST 1 ann reposted_by=ann :one\nOK 1")
+    (request, if_done, if_not_done) =
+      each(("REPOST 1", reposted, plain), ("UNREPOST 1", plain, reposted))
+    if request == "UNREPOST 1" { confirm("ann", ["REPOST 1"]) }
+    reply = simulate(() => send("ann", request))
+
+    power_loss()
+    start([])
+    log_in("phone", "ann")
+    answer = send("phone", "HISTORY 5")
+    if reply == "OK" {
       expect answer == if_done
     } else if reply is "" | "ERR unconfirmed" {
       expect answer == if_done or answer == if_not_done
