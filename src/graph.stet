@@ -22,6 +22,10 @@ data Block {}
 pub type Graph {
   follows: store.Table<FollowKey, Follow, store.InMemory, FollowIndexes> = store.Table(),
   blocks: store.Table<BlockKey, Block> = store.Table(),
+
+  // Counts the changes that can open older posts to a reader: a new follow or approval, or a block
+  // that's lifted.
+  pub readonly openings: Int = 0,
 }
 
 pub Graph is store.Tables
@@ -72,6 +76,7 @@ pub fn Graph.follow(edit self, follower: Name, author: Name) {
   if @is_following(follower, author) { return }
   if @follows.count_under(follower) >= max_following { fail Rejection.over_quota }
   @follows.insert((follower, author), Follow { is_approved: false })
+  @openings += 1
 }
 
 pub fn Graph.unfollow(edit self, follower: Name, author: Name) {
@@ -99,6 +104,7 @@ pub fn Graph.approved_by(self, author: Name) -> List<Name> {
 // An approval is part of a follow, and ends with it.
 pub fn Graph.set_approval(edit self, follower: Name, author: Name, is_approved: Bool) {
   if not @follows.has((follower, author)) { fail Rejection.not_a_follower }
+  if is_approved and not @is_approved_follower(follower, author) { @openings += 1 }
   @follows.put((follower, author), Follow { is_approved })
 }
 
@@ -127,4 +133,7 @@ pub fn Graph.block(edit self, blocker: Name, target: Name) {
 }
 
 // A block that the target has made stays.
-pub fn Graph.unblock(edit self, blocker: Name, target: Name) { @blocks.remove((blocker, target)) }
+pub fn Graph.unblock(edit self, blocker: Name, target: Name) {
+  if @blocks.has((blocker, target)) { @openings += 1 }
+  @blocks.remove((blocker, target))
+}

@@ -862,6 +862,21 @@ test "a post comes by its newest entry, until that is undone or blocked" {
   })
 }
 
+test "history picks up what a lifted block opens, whoever lifts it" {
+  with_server(() => {
+    sign_up(["ann", "bob", "cat"])
+    publish("ann", "POST news", 1)
+    _ = send("bob", "REPOST 1")
+    confirm("cat", ["FOLLOW bob"])
+    (blocker, target) = each(("ann", "cat"), ("cat", "ann"))
+    confirm(blocker, ["BLOCK {target}"])
+    expect_history("cat", 5, ["OK 0"])
+
+    confirm(blocker, ["UNBLOCK {target}"])
+    expect_history("cat", 5, ["PAST 1 ann reposted_by=bob :news", "OK 1"])
+  })
+}
+
 test "HISTORY takes one number, from 1 to 100" {
   with_server(() => {
     sign_up(["ann"])

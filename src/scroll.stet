@@ -27,12 +27,16 @@ pub fn Source.route(self) -> Route {
 pub type Scroll {
   pub readonly reader: Name,
   heads: Heap<Entry> = Heap(),  // The next entry of each source that has one.
+  openings: Int? = none,        // The graph's count when it last went to the top.
 }
 
 pub fn Scroll.new(reader: Name) -> Scroll { Scroll { reader } }
 
-// Goes to the newest entry.
+// Goes to the newest entry, unless it can carry on from where it is. What it has passed can become
+// due only by an opening, and what has happened since it was at the top goes to the live feed.
 pub fn Scroll.start(edit self, state: State) {
+  if @openings == state.graph.openings { return }
+  @openings = state.graph.openings
   @heads.clear()
   for name in state.graph.following(@reader) + [@reader] {
     @add_head(state, :posts_by(name), before: none)

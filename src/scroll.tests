@@ -63,3 +63,27 @@ test "someone who's unfollowed along the way takes one step, however much they p
   state.graph.unfollow("cat", "ann")
   expect scroll.rest(state) == ["-", "cat posted 1"]
 }
+
+test "a scroll carries on from where it was, until something opens" {
+  var state = State.new()
+  state.graph.follow("cat", "ann")
+  state.graph.block("dan", "cat")
+  for _ in 0..2 { state.post_as("ann") }
+
+  var scroll = started("cat", state)
+  _ = scroll.step(state)
+  state.graph.follow("cat", "ann")
+  state.graph.set_approval("cat", "ann", false)
+  state.graph.unblock("cat", "dan")
+  scroll.start(state)
+  expect scroll.rest(state) == ["ann posted 1"]
+
+  match each(0..3) {
+    0 => state.graph.follow("cat", "bob")
+    1 => state.graph.set_approval("cat", "ann", true)
+    else => state.graph.unblock("dan", "cat")
+  }
+
+  scroll.start(state)
+  expect scroll.rest(state) == ["ann posted 2", "ann posted 1"]
+}
