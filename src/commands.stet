@@ -7,6 +7,7 @@ import ./posts { Party, Post, PostId }
 import ./protocol { Command, Draft, Query, Relation }
 import ./refusals
 import ./rejection { Rejection }
+import ./reposts { Place }
 import ./state { State }
 
 // Returns the words that follow OK in the reply.
@@ -112,6 +113,31 @@ pub fn run(edit state: State, user: Name, command: Command) -> List<Text> {
   // An author's deletion always works.
   claim if command is :delete(id) and before.stored_post(id) is some(post) and post.author == user {
     succeeds and state.stored_post(id) is none
+  }
+
+  // Only its maker's command can add a repost or take it away.
+  claim every by: Name, place: Place {
+    if by != user or command is not :repost(_) | :unrepost(_) {
+      state.reposts.row(by, place) == before.reposts.row(by, place)
+    }
+  }
+
+  // A new repost is kept, after the latest post. One that's repeated stays where it was.
+  claim if succeeds and command is :repost(id) {
+    place = Place { post_number: before.last_post_number, event_number: state.events.end }
+    if before.reposts.has(user, id) {
+      identical(state.reposts, before.reposts)
+    } else {
+      state.reposts.extends(before.reposts, user, id, place)
+    }
+  }
+
+  // Undoing a repost takes away that one, and no other.
+  claim if command is :unrepost(id) {
+    every place: Place {
+      was = before.reposts.row(user, place)
+      state.reposts.row(user, place) == if was == id { none } else { was }
+    }
   }
 
   // The feeds are told of each post, repost and deletion, and of nothing else.

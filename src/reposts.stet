@@ -30,6 +30,38 @@ pub Reposts is store.Tables
 
 pub fn Reposts.new() -> Reposts { Reposts {} }
 
+// ## What's stored, for claims
+
+pub spec fn Reposts.row(self, by: Name, place: Place) -> PostId? { @kept.row((by, place))?.id }
+
+pub spec fn Reposts.has(self, by: Name, id: PostId) -> Bool {
+  any place: Place { @row(by, place) == id }
+}
+
+spec fn Reposts.is_oldest(self, by: Name, place: Place) -> Bool {
+  every other: Place {
+    if @row(by, other) is not none { place <= other }
+  }
+}
+
+// These reposts are `before` and one more. The only one that's gone is the oldest of someone who
+// had 10,000.
+pub spec fn Reposts.extends(self, before: Reposts, by: Name, id: PostId, place: Place) -> Bool {
+  is_full = before.kept.count_in(:under(by)) >= 10_000
+  every name: Name, other: Place {
+    @row(name, other)
+      == if name == by and other == place {
+        some(id)
+      } else if name == by and is_full and before.is_oldest(by, other) {
+        none
+      } else {
+        before.row(name, other)
+      }
+  }
+}
+
+// ## Reading and changing
+
 // The post that this person reposted at this place, if that repost is still kept.
 pub fn Reposts.at(self, by: Name, place: Place) -> PostId? { @kept.get((by, place))?.id }
 
@@ -42,14 +74,28 @@ pub fn Reposts.newest(self, by: Name, before: Place?) -> (Place, PostId)? {
 
 // A repost that's repeated keeps its first place.
 pub fn Reposts.add(edit self, by: Name, id: PostId, place: Place) {
+  claim if (old self).has(by, id) {
+    identical(self, old self)
+  } else {
+    @extends(old self, by, id, place)
+  }
+
   if @kept.find(it => it.post, (by, id)) is not none { return }
   if @kept.count_under(by) >= max_reposts_per_account {
-    for oldest in @kept.all().under(by).limit(1).keys() { @kept.remove(oldest) }
+    oldest = @kept.all().under(by).limit(1).keys()[0]
+    prove oldest.0 == by and @row(by, oldest.1) is not none
+    prove @is_oldest(by, oldest.1)
+    @kept.remove(oldest)
   }
 
   @kept.insert((by, place), Repost { id })
 }
 
 pub fn Reposts.remove(edit self, by: Name, id: PostId) {
+  claim every name: Name, place: Place {
+    was = (old self).row(name, place)
+    @row(name, place) == if name == by and was == id { none } else { was }
+  }
+
   if @kept.find(it => it.post, (by, id)) is some((key, _)) { @kept.remove(key) }
 }
