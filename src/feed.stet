@@ -48,6 +48,11 @@ pub spec fn Feed.has_had(self, id: PostId) -> Bool { @received.has(id) }
 pub spec fn Feed.has_withdrawn(self, id: PostId) -> Bool { @received.get(id) == some(:withdrawn) }
 pub spec fn Feed.post_count(self) -> Int { @received.size }
 
+// The event that would bring a post live, by this route.
+pub spec fn event_of(id: PostId, route: Route) -> Event {
+  if route is :reposted_by(reposter) { :reposted(id, reposter) } else { :published(id) }
+}
+
 // Whether the event brings this post itself to a reader who hasn't had it.
 spec fn Feed.is_brought(self, state: State, event: Event, id: PostId) -> Bool {
   post = state.stored_post(id) else return false
@@ -190,6 +195,60 @@ pub fn Feed.advance(edit self, state: State) -> List<Notice> fails FeedEnd {
 // it were happening now. That's nothing, or else ends with the entry's own post.
 pub fn Feed.recall(edit self, state: State, id: PostId, route: Route) -> List<Notice>
     fails FeedEnd {
+  require route is not :quoted_in(_)
+
+  spec before = old self
+  spec event = event_of(id, route)
+  spec is_due = before.is_brought(state, event, id)
+
+  claim @reader == before.reader and @position == before.position
+  claim if is_due and before.received.size >= 100_000 { fails :session_full } else { succeeds }
+  claim if fails { identical(self, before) }
+
+  // The reader is sent one copy of each post that the event would bring live, and nothing else.
+  claim if succeeds {
+    every other: PostId {
+      result.count(notice => shows(notice, other))
+        == if before.is_brought(state, event, other)
+            or before.is_brought_along(state, event, other) {
+              1
+            } else {
+              0
+            }
+    }
+  }
+
+  // The entry's own post is last, and only the post that it quotes can come before it.
+  claim if succeeds {
+    match result {
+      [] => not is_due
+      [:post(own, _, via)] => is_due and own == id and via == route
+      [:post(_, _, :quoted_in(quotation)), :post(own, _, via)] =>
+        is_due and quotation == id and own == id and via == route
+      else => false
+    }
+  }
+
+  // Whatever the entry, nothing is sent that's deleted, across a block, or without approval.
+  claim if succeeds {
+    every notice in result {
+      notice is :post(shown, post, _)
+        and state.stored_post(shown) == post
+        and audience.is_permitted(state.graph, @reader, post)
+    }
+  }
+
+  // What's sent counts as shown.
+  claim if succeeds {
+    every other: PostId {
+      if result.any(notice => shows(notice, other)) {
+        not before.received.has(other) and @received.get(other) == some(:shown)
+      } else {
+        @received.get(other) == before.received.get(other)
+      }
+    }
+  }
+
   if @received.size >= max_received and @due_post(state, id, route) is not none {
     fail FeedEnd.session_full
   }

@@ -8,7 +8,11 @@ import ./protocol { Command }
 import ./session { is_due, Session, times_shown, times_withdrawn }
 import ./state { State }
 
-pub type Step = command(user: Name, command: Command) | batch
+pub type Step =
+  | command(user: Name, command: Command)
+  | batch
+  | start_history
+  | past_batch(wanted: Int)
 
 // A session that has caught up has been sent one withdrawal for each post that it was shown and
 // that has been deleted.
@@ -27,6 +31,8 @@ pub fn no_deleted_post_stays_on_show(
     match step {
       :command(user, command) => run_command(edit state, user, command, session)
       :batch => take_batch(edit session, state)
+      :start_history => session.start_history(state)
+      :past_batch(wanted) => _ = session.next_past(state, wanted)
     }
   }
 
@@ -103,6 +109,8 @@ pub fn due_post_is_shown_once(
         spec was_always_due = was_always_due and is_due(state, session.feed.reader, event)
         _ = session.next_batch(state)
       }
+      :start_history => session.start_history(state)
+      :past_batch(wanted) => _ = session.next_past(state, wanted)
     }
   }
 

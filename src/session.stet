@@ -6,7 +6,7 @@ import ./feed { Feed, FeedEnd, Notice, shows, withdraws }
 import ./names { Name }
 import ./posts { PostId }
 import ./protocol { Timing }
-import ./scroll { Entry, Scroll }
+import ./scroll { Scroll }
 import ./state { State }
 
 const batch_size = 16 << 10  // About the most that a session holds for a reader who has stalled.
@@ -35,6 +35,10 @@ pub spec fn times_shown(notices: [Notice], id: PostId) -> Int {
 
 pub spec fn times_withdrawn(notices: [Notice], id: PostId) -> Int {
   notices.count(notice => withdraws(notice, id))
+}
+
+spec fn entry_count(notices: [Notice]) -> Int {
+  notices.count(notice => notice is not :post(_, _, :quoted_in(_)))
 }
 
 // If there's an `end`, the session is over once the lines have been sent.
@@ -120,19 +124,57 @@ pub fn Session.start_history(edit self, state: State) { @scroll.start(state) }
 
 // Goes some way back in history. Returns the lines to send, and how many entries they have.
 pub fn Session.next_past(edit self, state: State, wanted: Int) -> (Batch, Int) {
+  spec before = old self
+
+  claim @feed.reader == before.feed.reader and @feed.position == before.feed.position
+  claim before.sent.is_prefix_of(@sent)
+  claim result.0.lines == lines_of(@sent[before.sent.size..], :past)
+  claim every notice in @sent[before.sent.size..] { is_allowed(state, @feed.reader, notice) }
+  claim @only_adds_to(before, state)
+
+  // A post that comes with a quotation isn't counted.
+  claim result.1 == entry_count(@sent[before.sent.size..]) and result.1 <= max(wanted, 0)
+  claim if result.0.end is some(reason) {
+    reason is :session_full and @feed.post_count() >= 100_000
+  }
+
   var lines = "", found = 0
+  spec var added = List<Notice>()
   for _ in 0..steps_per_batch {
+    invariant @sent == before.sent + added and lines == lines_of(added, :past)
+    invariant found == entry_count(added) and found <= max(wanted, 0)
+
     if found >= wanted or lines.size >= batch_size or @scroll.is_finished() { break }
-    entry = @scroll.step(state) else continue
-    notices = @recall(state, entry) catch reason { return (Batch { lines, end: reason }, found) }
+    notices = @step_back(state) catch reason { return (Batch { lines, end: reason }, found) }
     add_lines(edit lines, notices, :past)
     if not notices.is_empty() { found += 1 }
+    spec added = added + notices
   }
 
   (Batch { lines, end: none }, found)
 }
 
-fn Session.recall(edit self, state: State, entry: Entry) -> List<Notice> fails FeedEnd {
+// Moves past one entry of history, and returns what the reader is to be sent because of it.
+fn Session.step_back(edit self, state: State) -> List<Notice> fails FeedEnd {
+  spec before = old self
+
+  claim @feed.reader == before.feed.reader and @feed.position == before.feed.position
+  claim if fails {
+    fails :session_full and @feed.post_count() >= 100_000 and @sent == before.sent
+  }
+
+  claim if succeeds { @sent == before.sent + result }
+  claim if succeeds {
+    entry_count(result) == if result.is_empty() { 0 } else { 1 }
+  }
+
+  claim if succeeds {
+    every notice in result { is_allowed(state, @feed.reader, notice) }
+  }
+
+  claim @only_adds_to(before, state)
+
+  entry = @scroll.step(state) else return []
   notices = @feed.recall(state, entry.id, entry.source.route())
   @sent = proof_only(@sent + notices)
   notices

@@ -183,6 +183,22 @@ fn send_past_batch(
   edit session: Session,
   wanted: Int,
 ) -> Int {
+  // The batch is judged by the State as it is now, and is sent once and whole.
+  claim before Session.next_past(_, judged, _) {
+    (last saved_state.Database<State>.state returned current
+        and identical(current, Frozen.of(judged)))
+      and listener.Connection.send never called
+  }
+
+  claim listener.Connection.send.calls.size == 1 and Session.next_past.calls.size == 1
+  claim before listener.Connection.send(_, bytes) {
+    last Session.next_past returned (batch, _) and bytes == batch.lines
+  }
+
+  claim if succeeds {
+    last Session.next_past returned (batch, found) and batch.end is none and result == found
+  }
+
   (batch, found) = session.next_past(database.state(), wanted)
   connection.send(batch.lines)
   if batch.end is some(reason) { fail reason }

@@ -6,18 +6,21 @@ import ./feed { Feed }
 import ./names { Name }
 import ./posts { Party, PostId }
 import ./protocol { Command, Draft }
+import ./scroll { Entry }
 import ./state { State }
 
 pub data Step { user: Name, command: Command }
 
 // The thread is the protected post, and each reply to or quotation of a post in the thread, even if
-// that's deleted later. No feed shows any of it to anyone else whom the author hasn't approved.
+// that's deleted later. No feed shows any of it to anyone else whom the author hasn't approved,
+// either live or for an entry of history.
 pub fn protected_thread_stays_protected(
   edit state: State,
   author: Name,
   first: Draft,
   steps: [Step],
   edit feed: Feed,
+  entry: Entry?,
 ) -> ProofOnly<Bool> fails nothing {
   claim result
 
@@ -30,8 +33,14 @@ pub fn protected_thread_stays_protected(
     run_step(edit state, edit thread, step, author)
   }
 
-  if feed.position >= state.events.end { return proof_only(true) }
-  notices = feed.advance(state) catch _ { return proof_only(true) }
+  notices = match entry {
+    some(past) => feed.recall(state, past.id, past.source.route())
+    none if feed.position < state.events.end => feed.advance(state)
+    none => []
+  } catch _ {
+    return proof_only(true)
+  }
+
   spec shows_thread = notices.any(notice => notice is :post(id, _, _) and thread.has(id))
   spec is_approved = feed.reader == author or state.graph.has_approval(feed.reader, author)
   proof_only(not shows_thread or is_approved)
