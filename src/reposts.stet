@@ -12,13 +12,17 @@ pub data Place { post_number: Int, event_number: Int }
 
 pub Place is Ordered
 
-// Who reposted, and when.
-type RepostKey = (Name, Place)
-data Repost { id: PostId }
+// Who reposted, and the event number of the repost's place. The row has its post number.
+type RepostKey = (Name, Int)
+data Repost { id: PostId, post_number: Int }
 data RepostIndexes { post: store.Index<(Name, PostId)> }
 
 RepostIndexes is store.Indexes<RepostKey, Repost> {
   fn add_keys(edit self, key: RepostKey, repost: Repost) { @post.add_unique((key.0, repost.id)) }
+}
+
+fn place_of(key: RepostKey, repost: Repost) -> Place {
+  Place { post_number: repost.post_number, event_number: key.1 }
 }
 
 // A repost stays here when its post is deleted, and still counts toward the limit.
@@ -32,7 +36,10 @@ pub fn Reposts.new() -> Reposts { Reposts {} }
 
 // ## What's stored, for claims
 
-pub spec fn Reposts.row(self, by: Name, place: Place) -> PostId? { @kept.row((by, place))?.id }
+pub spec fn Reposts.row(self, by: Name, place: Place) -> PostId? {
+  repost = try @kept.row((by, place.event_number))
+  if repost.post_number == place.post_number { repost.id } else { none }
+}
 
 pub spec fn Reposts.has(self, by: Name, id: PostId) -> Bool {
   any place: Place { @row(by, place) == id }
@@ -40,7 +47,7 @@ pub spec fn Reposts.has(self, by: Name, id: PostId) -> Bool {
 
 spec fn Reposts.is_oldest(self, by: Name, place: Place) -> Bool {
   every other: Place {
-    if @row(by, other) is not none { place <= other }
+    if @row(by, other) is not none { place.event_number <= other.event_number }
   }
 }
 
@@ -62,14 +69,15 @@ pub spec fn Reposts.extends(self, before: Reposts, by: Name, id: PostId, place: 
 
 // ## Reading and changing
 
-// The post that this person reposted at this place, if that repost is still kept.
-pub fn Reposts.at(self, by: Name, place: Place) -> PostId? { @kept.get((by, place))?.id }
+pub fn Reposts.is_kept(self, by: Name, id: PostId, place: Place) -> Bool {
+  @kept.get((by, place.event_number)) == Repost { id, post_number: place.post_number }
+}
 
 pub fn Reposts.newest(self, by: Name, before: Place?) -> (Place, PostId)? {
   var older = @kept.all().under(by)
-  if before is some(place) { older = older.before((by, place)) }
+  if before is some(place) { older = older.before((by, place.event_number)) }
   (key, repost) = try older.reversed().limit(1).to_list().first()
-  (key.1, repost.id)
+  (place_of(key, repost), repost.id)
 }
 
 // A repost that's repeated keeps its first place.
@@ -80,15 +88,19 @@ pub fn Reposts.add(edit self, by: Name, id: PostId, place: Place) {
     @extends(old self, by, id, place)
   }
 
-  if @kept.find(it => it.post, (by, id)) is not none { return }
-  if @kept.count_under(by) >= max_reposts_per_account {
-    oldest = @kept.all().under(by).limit(1).keys()[0]
-    prove oldest.0 == by and @row(by, oldest.1) is not none
-    prove @is_oldest(by, oldest.1)
-    @kept.remove(oldest)
+  if @kept.find(it => it.post, (by, id)) is some((key, repost)) {
+    prove @row(by, place_of(key, repost)) == id
+    return
   }
 
-  @kept.insert((by, place), Repost { id })
+  if @kept.count_under(by) >= max_reposts_per_account {
+    (key, oldest) = @kept.all().under(by).limit(1).to_list()[0]
+    prove key.0 == by and @row(by, place_of(key, oldest)) is not none
+    prove @is_oldest(by, place_of(key, oldest))
+    @kept.remove(key)
+  }
+
+  @kept.insert((by, place.event_number), Repost { id, post_number: place.post_number })
 }
 
 pub fn Reposts.remove(edit self, by: Name, id: PostId) {

@@ -10,7 +10,7 @@ test "a repeated repost keeps its first place, unless it was undone" {
   expect reposts.ids("ann") == [7, 8]
 
   reposts.remove("ann", PostId(7))
-  expect reposts.at("ann", nth_place(0)) is none
+  expect not reposts.is_kept("ann", PostId(7), nth_place(0))
   reposts.add("ann", PostId(7), nth_place(3))
   expect reposts.ids("ann") == [8, 7]
 }
@@ -33,6 +33,6 @@ test "only an account's latest 10,000 reposts are kept" {
 
   reposts.add("ann", PostId(10_001), nth_place(10_002))
   expect reposts.ids("ann").size == 10_000 and reposts.ids("ann")[0] == 9_999
-  expect reposts.at("ann", nth_place(10_002)) == PostId(10_001)
+  expect reposts.is_kept("ann", PostId(10_001), nth_place(10_002))
   expect reposts.ids("anna") == [1]
 }

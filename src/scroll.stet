@@ -52,7 +52,7 @@ pub fn Scroll.step(edit self, state: State) -> Entry? {
   entry = try @heads.pop(is_newer)
   if not state.graph.is_following(@reader, entry.source.owner()) { return none }
   @add_head(state, entry.source, before: entry.place)
-  if entry.source is :reposts_by(name) and state.reposts.at(name, entry.place) != entry.id {
+  if entry.source is :reposts_by(name) and not state.reposts.is_kept(name, entry.id, entry.place) {
     return none
   }
 
