@@ -140,6 +140,14 @@ pub fn run(edit state: State, user: Name, command: Command) -> List<Text> {
     }
   }
 
+  claim if before.is_in_order() { state.is_in_order() }
+
+  // History relies on this count to tell it of any change that could open an older post.
+  claim state.graph.openings >= before.graph.openings
+  claim if state.graph.openings == before.graph.openings {
+    state.graph.opens_nothing_since(before.graph)
+  }
+
   // The feeds are told of each post, repost and deletion, and of nothing else.
   claim state.is_logged_since(before)
   spec is_news = command is :publish(_) | :repost(_) | :delete(_)

@@ -50,6 +50,14 @@ pub spec fn Graph.follow_count(self, follower: Name) -> Int { @follows.count_in(
 
 pub spec fn Graph.block_count(self, blocker: Name) -> Int { @blocks.count_in(:under(blocker)) }
 
+pub spec fn Graph.opens_nothing_since(self, before: Graph) -> Bool {
+  every one: Name, other: Name {
+    (before.has_follow(one, other) or not @has_follow(one, other))
+      and (before.has_approval(one, other) or not @has_approval(one, other))
+      and (@has_block(one, other) or not before.has_block(one, other))
+  }
+}
+
 // ## Following
 
 // Everyone counts as following themselves.

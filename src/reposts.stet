@@ -45,6 +45,20 @@ pub spec fn Reposts.has(self, by: Name, id: PostId) -> Bool {
   any place: Place { @row(by, place) == id }
 }
 
+// Each repost comes after its post, and none is past `latest`. Each person's keys go in the order
+// of their places.
+pub spec fn Reposts.are_in_order(self, latest: Place) -> Bool {
+  every by: Name, one: Place {
+    if @row(by, one) is some(id) {
+      Int(id) <= one.post_number <= latest.post_number
+        and one.event_number <= latest.event_number
+        and every other: Place {
+          if @row(by, other) is not none and other.event_number < one.event_number { other < one }
+        }
+    }
+  }
+}
+
 spec fn Reposts.is_oldest(self, by: Name, place: Place) -> Bool {
   every other: Place {
     if @row(by, other) is not none { place.event_number <= other.event_number }
@@ -74,6 +88,14 @@ pub fn Reposts.is_kept(self, by: Name, id: PostId, place: Place) -> Bool {
 }
 
 pub fn Reposts.newest(self, by: Name, before: Place?) -> (Place, PostId)? {
+  claim if result is some((place, id)) { @row(by, place) == id }
+  claim every other: Place {
+    if @row(by, other) is not none
+        and (if before is some(end) { other.event_number < end.event_number }) {
+      result is some((place, _)) and other.event_number <= place.event_number
+    }
+  }
+
   var older = @kept.all().under(by)
   if before is some(place) { older = older.before((by, place.event_number)) }
   (key, repost) = try older.reversed().limit(1).to_list().first()

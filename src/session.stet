@@ -6,7 +6,7 @@ import ./feed { Feed, FeedEnd, Notice, shows, withdraws }
 import ./names { Name }
 import ./posts { PostId }
 import ./protocol { Timing }
-import ./scroll { Scroll }
+import ./scroll { Entry, Scroll }
 import ./state { State }
 
 const batch_size = 16 << 10  // About the most that a session holds for a reader who has stalled.
@@ -17,6 +17,7 @@ pub type Session {
   pub readonly scroll: Scroll,
   pub readonly sent: ProofOnly<List<Notice>> = proof_only([]),
 }
+  claim @scroll.reader == @feed.reader
   // A post is shown at most once and withdrawn at most once, just as the feed remembers.
   claim every id: PostId {
     times_shown(@sent, id) == if @feed.has_had(id) { 1 } else { 0 }
@@ -132,6 +133,10 @@ pub fn Session.next_past(edit self, state: State, wanted: Int) -> (Batch, Int) {
   claim every notice in @sent[before.sent.size..] { is_allowed(state, @feed.reader, notice) }
   claim @only_adds_to(before, state)
 
+  claim every notice in @sent[before.sent.size..] { is_from_history(state, @feed.reader, notice) }
+  claim @scroll.openings == before.scroll.openings
+  claim if result.0.end is none { @passes_nothing_owed(before, state) }
+
   // A post that comes with a quotation isn't counted.
   claim result.1 == entry_count(@sent[before.sent.size..]) and result.1 <= max(wanted, 0)
   claim if result.0.end is some(reason) {
@@ -142,6 +147,7 @@ pub fn Session.next_past(edit self, state: State, wanted: Int) -> (Batch, Int) {
   spec var added = List<Notice>()
   for _ in 0..steps_per_batch {
     invariant @sent == before.sent + added and lines == lines_of(added, :past)
+    invariant @passes_nothing_owed(before, state)
     invariant found == entry_count(added) and found <= max(wanted, 0)
 
     if found >= wanted or lines.size >= batch_size or @scroll.is_finished() { break }
@@ -169,10 +175,28 @@ fn Session.step_back(edit self, state: State) -> List<Notice> fails FeedEnd {
   }
 
   claim if succeeds {
-    every notice in result { is_allowed(state, @feed.reader, notice) }
+    every notice in result {
+      is_allowed(state, @feed.reader, notice) and is_from_history(state, @feed.reader, notice)
+    }
   }
 
   claim @only_adds_to(before, state)
+  claim @scroll.openings == before.scroll.openings
+  claim if succeeds { @passes_nothing_owed(before, state) }
+
+  // What's sent is the newest of the entries that are owed and that the scroll had yet to reach.
+  claim if succeeds and result.last() is some(:post(id, _, route)) {
+    any sent: Entry {
+      sent.id == id
+        and sent.source.route() == route
+        and sent.is_in_place(state)
+        and every other: Entry {
+          if before.is_owed(state, other) and before.scroll.will_reach(other) {
+            other.place <= sent.place
+          }
+        }
+    }
+  }
 
   entry = @scroll.step(state) else return []
   notices = @feed.recall(state, entry.id, entry.source.route())
@@ -241,6 +265,28 @@ pub spec fn is_due(state: State, reader: Name, event: Event) -> Bool {
       and audience.wants_reposts(state.graph, reader, reposter)
       and audience.is_permitted(state.graph, reader, post)
     :deleted(_) => false
+  }
+}
+
+// The post comes with a quotation, or else by an entry that would be due if it were happening now.
+spec fn is_from_history(state: State, reader: Name, notice: Notice) -> Bool {
+  :post(id, _, route) = notice else return false
+  if route is :quoted_in(_) { return true }
+  is_due(state, reader, feed.event_of(id, route))
+    and if route is :reposted_by(name) { state.reposts.has(name, id) }
+}
+
+// The entry belongs in the reader's feed, and this session hasn't had its post.
+pub spec fn Session.is_owed(self, state: State, entry: Entry) -> Bool {
+  state.is_in_order()
+    and entry.is_kept(state)
+    and is_due(state, @feed.reader, entry.event())
+    and not @feed.has_had(entry.id)
+}
+
+spec fn Session.passes_nothing_owed(self, before: Session, state: State) -> Bool {
+  every entry: Entry {
+    if @is_owed(state, entry) and before.scroll.will_reach(entry) { @scroll.will_reach(entry) }
   }
 }
 

@@ -55,6 +55,7 @@ pub State is saved_state.Stored {
     if not tx.skips_proof {
       proved require after.last_post_number >= before.last_post_number
       proved require after.is_logged_since(before)
+      proved require if before.is_in_order() { after.is_in_order() }
     }
   }
 }
@@ -76,6 +77,17 @@ pub spec fn State.is_logged_since(self, before: State) -> Bool {
     }
   }
 }
+
+// What history relies on. A new State has this, and every change keeps it.
+pub spec fn State.is_in_order(self) -> Bool {
+  @reposts.are_in_order(Place { post_number: @last_post_number, event_number: @events.end })
+    and every id: PostId {
+      if @stored_post(id) is not none { Int(id) <= @last_post_number }
+    }
+}
+
+// A State that an earlier version saved has no reposts either, and its ids came from the counter.
+pub proof fn new_state_is_in_order() { claim State.new().is_in_order() }
 
 // Runs `apply` on a draft of the State, and waits until its edits are on disk. If it fails, they're
 // discarded.
@@ -107,11 +119,20 @@ pub spec fn State.post_count(self, author: Name) -> Int {
   @posts.rows_with(it => it.author, author).size()
 }
 
+spec fn State.is_post_before(self, id: PostId, author: Name, end: PostId?) -> Bool {
+  @stored_post(id)?.author == author and if end is some(limit) { id < limit }
+}
+
 pub fn State.has_post(self, id: PostId) -> Bool { @posts.has(id) }
 
 pub fn State.post(self, id: PostId) -> Post? { @posts.get(id) }
 
 pub fn State.newest_post(self, author: Name, before: PostId?) -> PostId? {
+  claim if result is some(id) { @is_post_before(id, author, before) }
+  claim every other: PostId {
+    if @is_post_before(other, author, before) { result is some(id) and other <= id }
+  }
+
   @posts.all_with_key(it => it.author, author).before(before).reversed().limit(1).keys().first()
 }
 

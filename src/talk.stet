@@ -164,6 +164,12 @@ fn send_history(
   edit session: Session,
   count: HistoryCount,
 ) -> Int {
+  // It stops short only when there's nothing left to look at.
+  claim before send_past_batch(_, _, _) { Session.start_history returned _ }
+  claim if succeeds {
+    result == count or (result < count and session.scroll.is_finished())
+  }
+
   session.start_history(database.state())
   var sent = 0
   loop {
@@ -183,6 +189,8 @@ fn send_past_batch(
   edit session: Session,
   wanted: Int,
 ) -> Int {
+  claim if succeeds { result <= max(wanted, 0) }
+
   // The batch is judged by the State as it is now, and is sent once and whole.
   claim before Session.next_past(_, judged, _) {
     (last saved_state.Database<State>.state returned current
