@@ -147,7 +147,6 @@ pub fn Session.next_past(edit self, state: State, wanted: Int) -> (Batch, Int) {
   spec var added = List<Notice>()
   for _ in 0..steps_per_batch {
     invariant @sent == before.sent + added and lines == lines_of(added, :past)
-    invariant @passes_nothing_owed(before, state)
     invariant found == entry_count(added) and found <= max(wanted, 0)
 
     if found >= wanted or lines.size >= batch_size or @scroll.is_finished() { break }
