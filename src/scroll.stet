@@ -110,7 +110,13 @@ pub fn Scroll.start(edit self, state: State) {
   }
 }
 
-pub fn Scroll.is_finished(self) -> Bool { @heads.is_empty() }
+pub fn Scroll.is_finished(self) -> Bool {
+  claim if result {
+    every entry: Entry { not @will_reach(entry) }
+  }
+
+  @heads.is_empty()
+}
 
 // Moves past one entry. The State may have changed since the last step, so this returns none if the
 // reader has left the entry's source, or if it's a repost that's no longer kept.
