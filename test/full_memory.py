@@ -15,6 +15,7 @@ async def retractions_use_the_reserve():
     await bob.confirm("FOLLOW ann", "FOLLOW cat")
     for friend in [ann, cat]:
         await friend.run(["APPROVE bob", "FOLLOW bob", "POST oops"])
+    await cat.run(["REPOST 1"])
 
     strangers = [f"stranger_{n:021}" for n in range(300)]
     for name in strangers:
@@ -44,7 +45,7 @@ async def retractions_use_the_reserve():
     assert {reply for flood in floods for reply in flood} == {"OK", "ERR full"}
 
     tablet = await Client.open("LOGIN", "cat")
-    await tablet.confirm("UNAPPROVE bob", "DELETE 2", "UNFOLLOW bob")
+    await tablet.confirm("UNAPPROVE bob", "DELETE 2", "UNFOLLOW bob", "UNREPOST 1")
     await bob.expect(["WITHDRAW 2"])
 
 
