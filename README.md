@@ -1,6 +1,6 @@
 # Live Follower Feed
 
-A TCP server that pushes posts, replies, reposts and quotations to connected followers, and withdraws them when they're deleted. Accounts, follows, blocks and posts are saved on disk.
+A TCP server that pushes posts, replies, reposts and quotations to connected followers, and withdraws them when they're deleted. A reader can also ask for what they missed. Accounts, follows, blocks, posts and reposts are saved on disk.
 
     stet build
     tmp/main --listen 127.0.0.1:9000 --data data
@@ -32,7 +32,9 @@ Lines are UTF-8, and end with LF or CR LF. The first is `SIGNUP name password` o
 | `BLOCK name`, `UNBLOCK name` | A block ends the follows in both directions, and lifting it doesn't bring them back |
 | `FOLLOWING`, `FOLLOWERS`, `APPROVED`, `BLOCKS` | Replies `OK` and the names, in order |
 | `POST text`, `REPLY id text`, `QUOTE id text` | Publishes a post, and replies `OK id`. Put `PROTECTED` in front to protect it |
-| `REPOST id` | Passes a post on to your followers |
+| `REPOST id` | Passes a post on to your followers, and keeps that in history. Repeating it keeps its first place there |
+| `UNREPOST id` | Takes your repost out of history, and withdraws nothing. It gets `OK` even if there's no such repost or post |
+| `HISTORY n` | Sends up to n entries that this session hasn't had, and then replies `OK k`, with the number sent. n is 1 to 100 |
 | `DELETE id` | Deletes a post of your own |
 | `PING`, `QUIT` | Replies `OK`. QUIT then closes the connection |
 
@@ -44,11 +46,22 @@ Each request gets one line, `OK …` or `ERR reason` (src/rejection.stet lists t
 
 A post that's marked `quoted_in` comes just before the quotation that it belongs to. It's left out if the session has had it already, or if it's deleted. `BYE` ends the connection, for the reason `shutdown`, `full`, `idle`, `too_long`, `too_slow` or `session_full`. Any withdrawals that the session is still owed come before it.
 
+HISTORY's lines have the form of a `POST` line, but begin with `PAST`:
+
+    HISTORY 2
+    < PAST 1 ann quoted_in=6 :one
+    < PAST 6 bob quotes=1 :six
+    < PAST 3 dan reposted_by=bob :three
+    < OK 2
+
+An *entry* is a post, a reply, a quotation or a kept repost, and they come newest first. A `quoted_in` line doesn't count as one. A k below n means that none is left for now. Asking again goes further back, and also picks up what a new follow, an approval or a lifted block has opened.
+
 ## Who gets what
 - A post or a quotation goes to its author and their followers. A reply goes to its author, and to those who follow both its author and the person it answers. A repost goes to the reposter and their followers. Everyone counts as following themselves.
 - A post carries its author's *restrictions*: their blocks, in both directions, and their approval if it's protected. A reply also carries those of the person it answers, on the post that it answers, and every protection that that post carries. A quotation carries all that the quoted post does. So protection holds down any mix of replies and quotations, but the blocks of someone who only posted publicly further up a thread don't reach its later replies.
 - A reader who is ruled out by any of those isn't sent the post, and can't reply to it, repost it or quote it.
-- Feeds are live. There's no history for a reader who was away.
+- An entry of history is sent just if it would be sent live, were it to happen now. So following someone opens their older posts, and a deleted post never comes. A post with several such entries comes once, by the newest.
+- A post that came as `PAST` counts as shown. It isn't sent again in that session, and it's withdrawn if it's deleted.
 
 ## Limits
 | What | Limit |
@@ -60,11 +73,16 @@ A post that's marked `quoted_in` comes just before the quotation that it belongs
 | A line | 4,096 bytes. The first has to come within 30 seconds, and any other has to end within 30 seconds of its start |
 | The first line | One that looks like an HTTP request is closed with no reply, to keep browsers out. So a password can't be `HTTP/1.1` or the like, as in `SIGNUP h HTTP/1.1` |
 | An account | 50,000 posts, 10,000 follows and 10,000 blocks. Bursts of 1,000 requests, and then 20 a second |
+| Reposts | An account's latest 10,000 are kept, counting those of deleted posts. The oldest gives way, with no error |
 | Sign-ups | 1,000 tries a day from one address, and 100,000 accounts in all |
 | A reply or a quotation | It may take on the restrictions of 100 authors, or else gets `ERR too_deep`. One whose restrictions come from both a protected and a public post counts twice. A thread's length doesn't count |
-| A session | It ends with `session_full` after 100,000 posts, and with `too_slow` if it falls 20,000 posts, reposts and deletions behind the whole site. It's dropped if it reads nothing for a minute while the server is waiting to write |
+| A session | It ends with `session_full` after 100,000 posts, live or `PAST`, which may be in place of HISTORY's reply. It ends with `too_slow` if it falls 20,000 posts, reposts and deletions behind the whole site. It's dropped if it reads nothing for a minute while the server is waiting to write |
 
 The server uses one core, and every session looks at every post. That took about 10 ms a post for each 1,000 sessions when it was measured, and less in a burst. At the end of the longest chain of quotations, it took up to 30 ms. A reply that carries 100 authors' protection took about 30 ms more than a plain post.
+
+HISTORY looks only at the posts and reposts of those whom the reader follows, and 100 entries took about 1 ms. It starts from the newest the first time, and again after any new follow, approval or lifted block on the site. That took about 25 ms with 10,000 follows, and others wait for it. It then has to get past what the session has had or may not read, which took about 0.2 s for 100,000 posts, and others are served meanwhile.
+
+An earlier version's data still opens, and has no reposts. But that version won't start on data that this one has added to, so take a backup before you upgrade.
 
 The server admits one session for each 512 KB of its memory limit, which suits sessions of a few thousand posts. If many grow well past that and memory runs short, those that need more are reset, with no `BYE` and no more withdrawals. With 128 MB, 190 sessions that each got every post began to be reset at about 10,000 posts.
 
@@ -75,30 +93,36 @@ Proved of a session's feed (src/feed.stet), for each post, repost or deletion th
 - It withdraws a deleted post if, and only if, the session was shown it.
 - `reposted_by` names whoever reposted it, and a post that's `quoted_in` comes just before that quotation.
 
-Proved of a whole session, however its reading and everyone's commands are interleaved (src/session.stet, src/histories.stet):
+Proved of a whole session, however its reading, its HISTORY requests and everyone's commands are interleaved (src/session.stet, src/histories.stet):
 - A post is shown at most once. It's withdrawn at most once, and only after it was shown.
 - No event is skipped. Once the session has got past a post or a repost that stayed due throughout, it has been sent that post. The event is kept for it until it's over 20,000 behind.
 - A session that has caught up has had a withdrawal for each deleted post that it was shown.
+
+Proved of history (src/feed.stet, src/scroll.stet, src/session.stet, src/histories.stet):
+- An entry sends just the posts that it would send live at that moment, with the same marks, and they count as shown. `reposted_by` names someone whose repost is still kept.
+- A HISTORY that begins once the session has caught up has ahead of it every entry that's due and whose post the session hasn't had, whatever has happened before. It passes no entry while that's so, and each one that it sends is the newest of those ahead. That assumes that the saved data began in order, which is proved of a new server and only tested for an earlier version's.
+- Its k is below n only when nothing is ahead of it, and an entry ends the session only when that's full.
 
 Proved of each command (src/commands.stet):
 - It's accepted unless one of the reasons in src/refusals.stet applies, and then it gets that reason and changes nothing. This leaves out the server's own refusals: `too_fast`, `full`, `try_later` and `unconfirmed`.
 - A FOLLOW, APPROVE or BLOCK that's accepted takes effect, and so does undoing one.
 - Only you can make or lift your blocks, start your follows, approve your followers, publish under your name or delete your posts.
+- Only you can add or undo your reposts. A new one is kept after the latest post, and takes away only your oldest, if you had 10,000. A repeated one stays where it was, and UNREPOST takes away just the one that it names.
 - A follow ends just when the follower unfollows, or either blocks the other. An approval ends just when its follow does, or the author ends it.
 - A reply or a quotation is of a post that its author may read, and carries the restrictions that are listed above.
 - Each post, repost and deletion is added to the log that the feeds read, and `OK id` has the new post's id.
 
-Proved of a thread, after any history of commands (src/threads.stet): a protected post, and every reply or quotation that descends from it, is shown only to its author and to followers whom they approve at that moment, even once posts in between are deleted. That leaves out threads that an earlier version saved, which are only tested.
+Proved of a thread, after any history of commands (src/threads.stet): a protected post, and every reply or quotation that descends from it, is shown, live or in history, only to its author and to followers whom they approve at that moment, even once posts in between are deleted. That leaves out threads that an earlier version saved, which are only tested.
 
 Proved about private data (src/commands.stet, src/privacy.stet):
 - Each of the four listings holds all of the asker's own relations of that kind, in order, and nothing else.
 - Someone else's post that you may not read gets the same replies as one that's deleted or never existed.
 - A follow, an approval or a block between two other people makes no difference to any reply that you get.
-- That leaves out how long a reply takes, and the server's own refusals. `ERR blocked` does tell you of a block against you, and a gap in the ids shows that somebody posted.
+- That leaves out HISTORY, how long a reply takes, and the server's own refusals. `ERR blocked` does tell you of a block against you, and a gap in the ids shows that somebody posted.
 
 Proved of a connection (src/talk.stet, src/sign_in.stet):
 - It has one session, which reads and acts only as the name that signed in. That takes a saved sign-up, or a passed password check.
-- Each batch of pushes is judged by the data as it is after the previous send, and is handed to the connection once, whole and in order.
+- Each batch of pushes or of history is judged by the data as it is after the previous send, and is handed to the connection once, whole and in order.
 - When the server ends a session that's behind, it first hands the connection a withdrawal for each deleted post that's still on show, and for no other. That leaves out a connection that's closed, broken or cut off.
 - The session catches up between reading a request and carrying it out, and a command succeeds only once the store has confirmed it. All earlier pushes and replies are flushed before it waits for the disk.
 
@@ -108,8 +132,9 @@ The proofs assume that the store and the listener work as documented. They don't
 
 The rest is only tested:
 - Parsing a line, and the wording of each line that's sent, including the marks on a post.
+- That a HISTORY finishes, that its batches' counts add up to its k, what it costs, and that others are served during it.
 - That a waiting session is woken by a new event, and that replies and `BYE` are sent.
 - That a weak password is refused, that a password is checked against the right account's, and the limits on guessing, sign-ups, pace and sizes.
 - That confirmed changes survive a crash, that `ERR` is true when the disk fails, and that things can be taken back when the disk or the memory is full. A new block then works only while the store's reserve lasts.
 
-src/commands.tests compares random histories with a plain model, and src/main.tests runs the whole server with races and disk faults. test/ runs the built program with 1,000 sessions, with a session of 100,000 posts, with the deepest thread, with an earlier version's data, and with its memory full. The limit of 100,000 accounts has only been tried by hand.
+src/commands.tests compares random histories with a plain model, and src/main.tests runs the whole server with races and disk faults. test/ runs the built program with 1,000 sessions, with a session of 100,000 posts, with history among as many, with the deepest thread, with earlier versions' data, and with its memory full. The limit of 100,000 accounts, and the built program with 10,000 follows or reposts, have only been tried by hand.
