@@ -1,12 +1,12 @@
 # Notes
 
 ## Open questions
-None.
+- Should a protected reply reach the person it answers, if its author hasn't approved them? Rule 13 would say yes, but rules 2 and 8 say no, and the ticket that added rule 13 doesn't name them. So it doesn't, and its author isn't told. Only a follower can be approved, so to get such a reply you do have to follow its author.
 
 ## Rules that must always hold
 1. If I block someone, or they block me, neither of us is sent the other's posts, even through somebody else's repost or quotation.
 2. My protected posts reach only the followers I've approved, whoever reposts or quotes them.
-3. I'm sent what the people I follow post, repost and quote, and their replies to other people I follow. Nothing else is pushed at me.
+3. I'm sent what the people I follow post, repost and quote, their replies to other people I follow, and anyone's replies to my own posts. Nothing else is pushed at me.
 4. I see a post once in a session, however many friends repost it.
 5. When a post is deleted, it's withdrawn from every connected reader who was shown it, and from nobody else.
 6. Nobody else can post as me, delete my posts, approve my followers or lift my blocks.
@@ -16,6 +16,8 @@ None.
 10. If I keep asking for history, I get every post that belongs in my feed and that this session hasn't had, newest first, with none skipped and none twice.
 11. History never shows me a post that I couldn't be sent live, and what it shows me is withdrawn if it's deleted.
 12. Nobody else can undo my repost, and a confirmed repost or undoing holds after a crash.
+13. I don't have to follow someone to get their reply to my post, live or in history. Blocks and protection (rules 1, 2 and 8) still come first.
+14. A reply goes to nobody but its author, those who follow both parties and the person it answers, unless somebody reposts or quotes it.
 
 ## Other rules that a user would notice
 - A reply to a request comes after the pushes for all that happened before the request was read, and before the push that it causes. So PING tells a client that it's up to date.
@@ -24,7 +26,8 @@ None.
 - Blocking, unfollowing or ending an approval doesn't withdraw what a reader was already shown. A later deletion still does.
 - Protection belongs to a post, and not to an account. Anyone who isn't blocked may follow, and an author approves followers one by one.
 - An approval opens the author's older protected posts too. The follower can be sent one through a repost or a quotation, or ask for it with HISTORY or `REPOST id`.
-- A reply reaches the person it answers only if they follow its author. There is no separate stream of mentions.
+- History has the replies to your posts that an earlier version saved, even those that it didn't send you.
+- Only a block stops someone's replies to you. They count toward a session's 100,000 posts, like any others.
 - A reposted or quoted reply goes to the followers of whoever passed it on, whether or not they follow its two parties. Its restrictions still hold.
 - A post that you may not read, or someone else's post that you try to delete, gets `ERR no_such_post`, as a missing one does. Following someone across a block gets `ERR blocked`.
 - Ids count up across the whole site, so a gap shows that somebody posted, but not who or what.
