@@ -37,6 +37,15 @@ pub data Post {
 
 pub fn Post.own_party(self) -> Party { Party { name: @author, is_protected: @is_protected } }
 
+// The author of the post that this one replies to, even if that has been deleted.
+pub fn Post.person_answered(self) -> Name? {
+  if @link is :reply_to(_, party) { party.name } else { none }
+}
+
+pub spec fn Post.answers(self, name: Name) -> Bool {
+  @link is :reply_to(_, answered) and answered.name == name
+}
+
 pub spec fn Post.carries(self, party: Party) -> Bool {
   (party.name == @author and party.is_protected == @is_protected)
     or (@link is :reply_to(_, answered) and party == answered)

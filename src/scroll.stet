@@ -1,5 +1,5 @@
-// Goes back through the posts and reposts of the people whom a reader follows, newest first. It
-// merges each person's own lists, so it never looks at anyone else's.
+// Goes back through the posts and reposts of the people whom a reader follows, and the replies to
+// the reader, newest first. It merges each person's own lists, so it never looks at anyone else's.
 import ./events { Event }
 import ./feed { Route }
 import ./names { Name }
@@ -7,20 +7,21 @@ import ./posts { PostId }
 import ./reposts { Place }
 import ./state { State }
 
-pub type Source = posts_by(Name) | reposts_by(Name)
+// A reply can come from two sources, and the feed sends it once.
+pub type Source = posts_by(Name) | reposts_by(Name) | replies_to(Name)
 
 // A post or a kept repost. The feed decides whether the reader gets it.
 pub data Entry { source: Source, place: Place, id: PostId }
 
 pub fn Source.owner(self) -> Name {
   match self {
-    :posts_by(name) | :reposts_by(name) => name
+    :posts_by(name) | :reposts_by(name) | :replies_to(name) => name
   }
 }
 
 pub fn Source.route(self) -> Route {
   match self {
-    :posts_by(_) => :direct
+    :posts_by(_) | :replies_to(_) => :direct
     :reposts_by(name) => :reposted_by(name)
   }
 }
@@ -32,7 +33,7 @@ pub spec fn Entry.event(self) -> Event { feed.event_of(@id, @source.route()) }
 // Whether the entry has the place at which it happened. A repost has to be still kept there.
 pub spec fn Entry.is_in_place(self, state: State) -> Bool {
   match @source {
-    :posts_by(_) => @is_at_own_number()
+    :posts_by(_) | :replies_to(_) => @is_at_own_number()
     :reposts_by(name) => state.reposts.row(name, @place) == @id
   }
 }
@@ -43,19 +44,24 @@ spec fn Entry.is_at_own_number(self) -> Bool {
 
 // Whether the State has this post or this repost.
 pub spec fn Entry.is_kept(self, state: State) -> Bool {
-  @is_in_place(state)
-    and if @source is :posts_by(author) { state.stored_post(@id)?.author == author }
+  @is_in_place(state) and match @source {
+    :posts_by(author) => state.stored_post(@id)?.author == author
+    :replies_to(name) => state.stored_post(@id) is some(post) and post.answers(name)
+    :reposts_by(_) => true
+  }
 }
 
+// Whether its source is one of the reader's. Following someone doesn't bring the replies to them.
 pub spec fn Entry.is_followed(self, state: State, reader: Name) -> Bool {
-  @source.owner() == reader or state.graph.has_follow(reader, @source.owner())
+  @source.owner() == reader
+    or (@source is not :replies_to(_) and state.graph.has_follow(reader, @source.owner()))
 }
 
 // Whether it comes after this place in a walk back through its source.
 spec fn Entry.is_before(self, end: Place?) -> Bool {
   if end is some(place) {
     @place < place and match @source {
-      :posts_by(_) => @place.post_number < place.post_number
+      :posts_by(_) | :replies_to(_) => @place.post_number < place.post_number
       :reposts_by(_) => @place.event_number < place.event_number
     }
   }
@@ -100,7 +106,10 @@ pub fn Scroll.start(edit self, state: State) {
   names = state.graph.following(@reader) + [@reader]
   for at, name in names {
     invariant every entry: Entry {
-      if state.is_in_order() and entry.is_kept(state) and names[..at].has(entry.source.owner()) {
+      if state.is_in_order()
+          and entry.is_kept(state)
+          and entry.source is not :replies_to(_)
+          and names[..at].has(entry.source.owner()) {
         @will_reach(entry)
       }
     }
@@ -108,6 +117,8 @@ pub fn Scroll.start(edit self, state: State) {
     @add_head(state, :posts_by(name), before: none)
     @add_head(state, :reposts_by(name), before: none)
   }
+
+  @add_head(state, :replies_to(@reader), before: none)
 }
 
 pub fn Scroll.is_finished(self) -> Bool {
@@ -169,14 +180,17 @@ fn newest_entry(state: State, source: Source, before: Place?) -> Entry? {
     if is_left_in(state, source, before, entry) { result is some(found) and found.leads_to(entry) }
   }
 
+  before_post = before.map(place => PostId(place.post_number))
   match source {
-    :posts_by(author) => {
-      id = try state.newest_post(author, before.map(place => PostId(place.post_number)))
-      Entry { source, place: Place { post_number: Int(id), event_number: 0 }, id }
-    }
+    :posts_by(author) => post_entry(source, try state.newest_post(author, before_post))
+    :replies_to(name) => post_entry(source, try state.newest_reply_to(name, before_post))
     :reposts_by(name) => {
       (place, id) = try state.reposts.newest(name, before)
       Entry { source, place, id }
     }
   }
+}
+
+fn post_entry(source: Source, id: PostId) -> Entry {
+  Entry { source, place: Place { post_number: Int(id), event_number: 0 }, id }
 }

@@ -2,6 +2,11 @@ import ./posts { Post }
 
 fn State.post_as(edit self, author: Name) { _ = @publish(Post { author, body: "hello" }) }
 
+fn State.reply_as(edit self, author: Name, id: Int) {
+  parent = @readable_post(author, PostId(id))
+  _ = @publish(Post { author, link: :reply_to(PostId(id), parent.own_party()), body: "yes" })
+}
+
 // Takes every step that's left, and describes what each one gave.
 fn Scroll.rest(edit self, state: State) -> List<Text> {
   var steps = List<Text>()
@@ -10,6 +15,7 @@ fn Scroll.rest(edit self, state: State) -> List<Text> {
       none => "-"
       some(Entry { source: :posts_by(name), id, .. }) => "{name} posted {id}"
       some(Entry { source: :reposts_by(name), id, .. }) => "{name} reposted {id}"
+      some(Entry { source: :replies_to(name), id, .. }) => "{name} was answered in {id}"
     })
   }
 
@@ -40,6 +46,37 @@ test "entries come newest first, and a stranger's take no steps" {
     "ann posted 4", "cat posted 3", "cat reposted 1", "ann reposted 2", "cat reposted 2",
     "ann posted 1",
   ]
+}
+
+test "a stranger's replies to the reader come in their places, and other replies take no steps" {
+  var state = State.new()
+  state.graph.follow("cat", "ann")
+  state.post_as("cat")
+  state.reply_as("bob", 1)
+  state.post_as("ann")
+  state.reply_as("bob", 3)
+  state.reply_as("dan", 2)
+  state.reply_as("dan", 1)
+  state.repost("ann", PostId(5))
+  state.reply_as("dan", 1)
+  state.delete("dan", PostId(7))
+  state.delete("cat", PostId(1))
+
+  var scroll = started("cat", state)
+  expect scroll.rest(state)
+    == ["ann reposted 5", "cat was answered in 6", "ann posted 3", "cat was answered in 2"]
+}
+
+test "someone who's unfollowed along the way still has their replies to the reader come" {
+  var state = State.new()
+  state.graph.follow("cat", "ann")
+  state.post_as("cat")
+  state.reply_as("ann", 1)
+  state.post_as("ann")
+
+  var scroll = started("cat", state)
+  state.graph.unfollow("cat", "ann")
+  expect scroll.rest(state) == ["-", "cat was answered in 2", "cat posted 1"]
 }
 
 test "a repost that's undone along the way doesn't come, even if it's made again" {

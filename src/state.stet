@@ -15,10 +15,13 @@ const max_accounts = 100_000
 const max_posts_per_account = 50_000
 
 data Account { password_hash: Text }
-data PostIndexes { author: store.Index<Name> }
+data PostIndexes { author: store.Index<Name>, answered: store.Index<Name> }
 
 PostIndexes is store.Indexes<PostId, Post> {
-  fn add_keys(edit self, _id: PostId, post: Post) { @author.add(post.author) }
+  fn add_keys(edit self, _id: PostId, post: Post) {
+    @author.add(post.author)
+    if post.person_answered() is some(name) { @answered.add(name) }
+  }
 }
 
 pub type State {
@@ -123,6 +126,10 @@ spec fn State.is_post_before(self, id: PostId, author: Name, end: PostId?) -> Bo
   @stored_post(id)?.author == author and if end is some(limit) { id < limit }
 }
 
+spec fn State.is_reply_before(self, id: PostId, answered: Name, end: PostId?) -> Bool {
+  @stored_post(id) is some(post) and post.answers(answered) and if end is some(limit) { id < limit }
+}
+
 pub fn State.has_post(self, id: PostId) -> Bool { @posts.has(id) }
 
 pub fn State.post(self, id: PostId) -> Post? { @posts.get(id) }
@@ -134,6 +141,15 @@ pub fn State.newest_post(self, author: Name, before: PostId?) -> PostId? {
   }
 
   @posts.all_with_key(it => it.author, author).before(before).reversed().limit(1).keys().first()
+}
+
+pub fn State.newest_reply_to(self, name: Name, before: PostId?) -> PostId? {
+  claim if result is some(id) { @is_reply_before(id, name, before) }
+  claim every other: PostId {
+    if @is_reply_before(other, name, before) { result is some(id) and other <= id }
+  }
+
+  @posts.all_with_key(it => it.answered, name).before(before).reversed().limit(1).keys().first()
 }
 
 // A post that the user may not read is refused just as a missing one is.
