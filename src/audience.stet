@@ -28,9 +28,9 @@ pub spec fn is_permitted(graph: Graph, reader: Name, post: Post) -> Bool {
 }
 
 pub spec fn wants_post(graph: Graph, reader: Name, post: Post) -> Bool {
-  if reader == post.author { return true }
+  if reader == post.author or post.answers(reader) { return true }
   graph.has_follow(reader, post.author) and match post.link {
-    :reply_to(_, answered) => reader == answered.name or graph.has_follow(reader, answered.name)
+    :reply_to(_, answered) => graph.has_follow(reader, answered.name)
     :standalone | :quote_of(_, _) => true
   }
 }
@@ -68,14 +68,14 @@ fn allows(graph: Graph, party: Party, reader: Name) -> Bool {
 pub fn is_addressed_to(graph: Graph, reader: Name, post: Post) -> Bool {
   claim result == (wants_post(graph, reader, post) and is_permitted(graph, reader, post))
 
-  if not graph.is_following(reader, post.author) { return false }
-  if post.link is :reply_to(_, party)
-      and reader != post.author
-      and not graph.is_following(reader, party.name) {
-    return false
+  is_wanted = match post.link {
+    :reply_to(_, answered) => reader == post.author
+      or reader == answered.name
+      or (graph.is_following(reader, post.author) and graph.is_following(reader, answered.name))
+    :standalone | :quote_of(_, _) => graph.is_following(reader, post.author)
   }
 
-  may_read(graph, reader, post)
+  is_wanted and may_read(graph, reader, post)
 }
 
 // Whether a repost is meant for this reader.

@@ -93,6 +93,7 @@ fn Model.push_post(edit self, reader: User, verb: Str, id: Int, via: Str) {
 fn Model.is_in_feed(self, reader: User, entry: ModelEntry) -> Bool {
   if entry.reposter is some(reposter) { return @is_fan(reader, reposter) }
   post = @posts[entry.id - 1]
+  if post.kind is :reply and reader == @posts[post.target - 1].author { return true }
   follows_both = post.kind is not :reply or @is_fan(reader, @posts[post.target - 1].author)
   reader == post.author or (@is_fan(reader, post.author) and follows_both)
 }

@@ -499,7 +499,7 @@ test "an approval needs a follow, and doesn't come back once it has ended" {
 
 // ## Replies
 
-test "a reply goes to its author, and to those who follow both parties" {
+test "a reply goes to its two parties, and to those who follow both" {
   with_server(() => {
     sign_up(["ann", "bob", "both", "only_ann", "only_bob"])
     publish("ann", "POST question", 1)
@@ -507,10 +507,10 @@ test "a reply goes to its author, and to those who follow both parties" {
     for reader in ["both", "only_bob"] { confirm(reader, ["FOLLOW bob"]) }
 
     expect send("bob", "REPLY 1 answer") == "OK 2\nPOST 2 bob reply_to=1 :answer"
-    expect receive("both") == "POST 2 bob reply_to=1 :answer"
-    for reader in ["ann", "only_ann", "only_bob"] { expect receive(reader) == "" }
+    for reader in ["ann", "both"] { expect receive(reader) == "POST 2 bob reply_to=1 :answer" }
+    for reader in ["only_ann", "only_bob"] { expect receive(reader) == "" }
 
-    // Ann counts as following herself, and so does Bob in a thread of his own.
+    // Ann gets one copy if she follows Bob, and he's both parties in a thread of his own.
     confirm("ann", ["FOLLOW bob"])
     publish("bob", "REPLY 1 again", 3)
     expect receive("ann") == "POST 3 bob reply_to=1 :again"
@@ -981,6 +981,87 @@ test "a repost that's made after a restart is newer than one from before it" {
       "PAST 2 ann reposted_by=bob :news",
       "OK 2",
     ])
+  })
+}
+
+// ## Answers to one's own posts
+
+// This is `reaches`, for when Ann has a second session.
+fn reaches_each_session(sender: Str, request: Str, readers: [Str], push: Str) {
+  reaches(sender, request, readers, push)
+  expect receive("phone") == if readers.has("ann") { push } else { "" }
+}
+
+test "a reply reaches the person it answers, and nobody else new" {
+  with_server(() => {
+    for name in circle { sign_up([name]) }
+    log_in("phone", "ann")
+    for name in ["bob", "cat", "dan"] { confirm(name, ["FOLLOW ann"]) }
+    confirm("dan", ["FOLLOW bob"])
+    everyone = ["ann", "bob", "cat", "dan"]
+    reaches_each_session(
+      "ann",
+      "POST anyone have a ladder?",
+      everyone,
+      "POST 1 ann :anyone have a ladder?",
+    )
+
+    but_cat = ["ann", "bob", "dan"]
+    reaches_each_session("bob", "REPLY 1 I do", but_cat, "POST 2 bob reply_to=1 :I do")
+    expect send("ann", "FOLLOWING") == "OK"
+    reaches_each_session("ann", "REPLY 2 thanks", but_cat, "POST 3 ann reply_to=2 :thanks")
+    reaches_each_session("cat", "REPLY 2 me next", ["bob", "cat"], "POST 4 cat reply_to=2 :me next")
+
+    fans = ["bob", "dan"]
+    reaches_each_session("bob", "POST off to the shed", fans, "POST 5 bob :off to the shed")
+    reaches_each_session("bob", "QUOTE 1 good question", fans, "POST 6 bob quotes=1 :good question")
+    reaches_each_session("cat", "REPLY 6 it is", ["bob", "cat"], "POST 7 cat reply_to=6 :it is")
+
+    confirm("ann", ["FOLLOW bob"])
+    reaches_each_session("bob", "REPLY 3 any time", but_cat, "POST 8 bob reply_to=3 :any time")
+    confirm("ann", ["UNFOLLOW bob"])
+    reaches_each_session("bob", "REPLY 1 it's red", but_cat, "POST 9 bob reply_to=1 :it's red")
+
+    reaches_each_session(
+      "bob",
+      "REPOST 4",
+      ["dan"],
+      "POST 4 cat reply_to=2 reposted_by=bob :me next",
+    )
+    reaches_each_session(
+      "dan",
+      "REPLY 4 then me",
+      ["cat", "dan"],
+      "POST 10 dan reply_to=4 :then me",
+    )
+
+    reaches_each_session("dan", "DELETE 10", ["cat", "dan"], "WITHDRAW 10")
+    reaches_each_session("bob", "DELETE 2", but_cat, "WITHDRAW 2")
+  })
+}
+
+test "a protected reply reaches the person it answers only once they're approved" {
+  with_server(() => {
+    sign_up(["ann", "bob"])
+    publish("ann", "POST question", 1)
+    publish("bob", "PROTECTED REPLY 1 secret", 2)
+    expect_history("ann", 5, ["OK 0"])
+    confirm("ann", ["FOLLOW bob"])
+    expect_history("ann", 5, ["OK 0"])
+
+    confirm("bob", ["APPROVE ann"])
+    expect_history("ann", 5, ["PAST 2 bob protected reply_to=1 :secret", "OK 1"])
+  })
+}
+
+test "someone who has lost their approval gets no answers from the protected conversation" {
+  with_circle(() => {
+    approved = ["ann", "bob", "dan"]
+    reaches("ann", "PROTECTED POST a", approved, "POST 1 ann protected :a")
+    reaches("bob", "REPLY 1 b", approved, "POST 2 bob reply_to=1 :b")
+    confirm("ann", ["UNAPPROVE bob"])
+    reaches("dan", "REPLY 2 c", ["ann", "dan"], "POST 3 dan reply_to=2 :c")
+    expect_history("bob", 5, ["OK 0"])
   })
 }
 
