@@ -38,6 +38,21 @@ test "history ends a full feed only at an entry that's due" {
   expect feed.recall(state, PostId(1), :direct) fails :session_full
 }
 
+test "a slow reader gets an answer after deleting the question, but not after a block" {
+  var state = State.new()
+  question = Post { author: "ann", body: "question" }
+  id = state.publish(question)
+  var feed = Feed("ann", state)
+  for author in [Name("bob"), Name("cat")] {
+    _ = state.publish(Post { author, link: :reply_to(id, question.own_party()), body: "answer" })
+  }
+
+  state.delete("ann", id)
+  state.graph.block("ann", "cat")
+  expect feed.advance(state) is [:post(_, Post { author: "bob", .. }, :direct)]
+  expect feed.advance(state).is_empty()
+}
+
 test "a slow reader doesn't get a protected post after losing their approval" {
   var state = State.new(), feed = Feed("bob", state)
   state.graph.follow("bob", "ann")

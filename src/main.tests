@@ -1065,6 +1065,78 @@ test "someone who has lost their approval gets no answers from the protected con
   })
 }
 
+test "missed answers are in history, in order and once, even after the question is deleted" {
+  with_server(() => {
+    for name in circle { sign_up([name]) }
+    confirm("ann", ["FOLLOW cat"])
+    publish("ann", "POST question", 1)
+    close("ann")
+    publish("bob", "REPLY 1 first", 2)
+    publish("cat", "REPLY 1 second", 3)
+    publish("bob", "POST aside", 4)
+    publish("dan", "REPLY 2 further down", 5)
+    publish("dan", "QUOTE 1 look", 6)
+    publish("dan", "REPLY 1 third", 7)
+    log_in("phone", "ann")
+    confirm("phone", ["DELETE 1"])
+
+    power_loss()
+    start([])
+    log_in("ann", "ann")
+    reconnect("bob")
+    expect_history("ann", 2, [
+      "PAST 7 dan reply_to=1 :third",
+      "PAST 3 cat reply_to=1 :second",
+      "OK 2",
+    ])
+    confirm("ann", ["UNFOLLOW cat"])
+    expect_history("ann", 2, ["PAST 2 bob reply_to=1 :first", "OK 1"])
+
+    confirm("bob", ["DELETE 2"])
+    expect receive("ann") == "WITHDRAW 2"
+  })
+}
+
+test "a block keeps an earlier answer out of history, until it's lifted" {
+  with_server(() => {
+    sign_up(["ann", "bob"])
+    publish("ann", "POST question", 1)
+    publish("bob", "REPLY 1 answer", 2)
+    for name in ["ann", "bob"] { reconnect(name) }
+    (blocker, target) = each(("ann", "bob"), ("bob", "ann"))
+    confirm(blocker, ["BLOCK {target}"])
+    expect_history("ann", 5, ["PAST 1 ann :question", "OK 1"])
+
+    confirm(blocker, ["UNBLOCK {target}"])
+    expect_history("ann", 5, ["PAST 2 bob reply_to=1 :answer", "OK 1"])
+  })
+}
+
+test "an answer that races with an unfollow, a deletion and a HISTORY comes once, if it's accepted" {
+  with_server(() => {
+    sign_up(["ann", "bob"])
+    confirm("ann", ["FOLLOW bob"])
+    publish("ann", "POST question", 1)
+    for device in ["phone", "tablet"] { log_in(device, "ann") }
+    (reply, unfollowed, deleted, history) = simulate(
+      only: [],
+      () => tasks.all(
+        () => send("bob", "REPLY 1 answer"),
+        () => send("ann", "UNFOLLOW bob"),
+        () => send("phone", "DELETE 1"),
+        () => send("tablet", "HISTORY 5"),
+      ),
+    )
+
+    expect reply.lines()[0] is "OK 2" | "ERR no_such_post"
+    for (device, first) in [("ann", unfollowed), ("phone", deleted), ("tablet", history)] {
+      lines = first.lines() + receive(device).lines()
+      copies = lines.count(line => line.ends_with(" 2 bob reply_to=1 :answer"))
+      expect copies == if reply.starts_with("OK") { 1 } else { 0 }
+    }
+  })
+}
+
 // ## Limits
 
 test "an account that floods the server is slowed, and others aren't" {
