@@ -23,6 +23,12 @@ async def old_posts_are_in_history_with_no_reposts():
     )
 
 
+async def an_old_reply_reaches_the_person_it_answers():
+    dan = await Client.open("LOGIN", "dan")
+    dan.send(["FOLLOWING", "HISTORY 10"])
+    await dan.expect(["OK", "PAST 5 bob reply_to=3 :five", "PAST 3 dan :three", "OK 2"])
+
+
 async def a_new_repost_is_newer_than_them():
     bob = await Client.open("LOGIN", "bob")
     await bob.run(["REPOST 3"])
@@ -34,4 +40,10 @@ async def a_new_repost_is_newer_than_them():
 with tarfile.open(pathlib.Path(__file__).with_name("before_history.tar.gz")) as archive:
     archive.extractall()
 
-run_checks([old_posts_are_in_history_with_no_reposts, a_new_repost_is_newer_than_them])
+run_checks(
+    [
+        old_posts_are_in_history_with_no_reposts,
+        an_old_reply_reaches_the_person_it_answers,
+        a_new_repost_is_newer_than_them,
+    ]
+)

@@ -1,0 +1,73 @@
+#!/usr/bin/env python3
+# Runs the built server with 50,000 answers to one post, all from strangers.
+import asyncio
+import time
+
+from harness import LARGEST, Client, run_checks
+
+STRANGERS = [f"stranger_{n}" for n in range(100)]
+ANSWERS = range(2, 50_002)
+
+
+# Returns the least time that a new session took to read a history that has just this line.
+async def time_to_read(name, line):
+    times = []
+    for _ in range(10):
+        reader = await Client.open("LOGIN", name)
+        began = time.monotonic()
+        reader.send(["HISTORY 100"])
+        await reader.expect([line, "OK 1"])
+        times.append(time.monotonic() - began)
+        await reader.confirm("QUIT")
+    return min(times)
+
+
+async def expect_answers(client, verb, ids):
+    for id in ids:
+        line = await client.line()
+        assert line.startswith(f"{verb} {id} stranger_"), line[:60]
+        assert line.endswith(f" reply_to=1 :{LARGEST}"), line[:60]
+
+
+async def they_come_live_and_cost_a_follower_nothing():
+    ann = await Client.open("SIGNUP", "ann")
+    fan = await Client.open("SIGNUP", "fan")
+    await fan.confirm("FOLLOW ann")
+    ann.send(["POST question"])
+    await ann.expect(["OK 1", "POST 1 ann :question"])
+    alone = await time_to_read("fan", "PAST 1 ann :question")
+
+    # Each round is short enough that Ann can't fall too far behind, however slowly she reads.
+    strangers = [await Client.open("SIGNUP", name) for name in STRANGERS]
+    for at in range(0, len(ANSWERS), 10_000):
+        floods = [each.run([f"REPLY 1 {LARGEST}"] * 100) for each in strangers]
+        await asyncio.gather(expect_answers(ann, "POST", ANSWERS[at : at + 10_000]), *floods)
+
+    fan.send(["PING"])
+    await fan.expect(["POST 1 ann :question", "OK"])
+    crowded = await time_to_read("fan", "PAST 1 ann :question")
+    print(f"a follower's history took {alone * 1000:.1f} ms, and then {crowded * 1000:.1f} ms")
+    assert crowded < 3 * alone + 0.02
+
+
+async def they_are_all_in_history():
+    ann = await Client.open("LOGIN", "ann")
+    for at in range(0, len(ANSWERS), 100):
+        ann.send(["HISTORY 100"])
+        await expect_answers(ann, "PAST", ANSWERS[::-1][at : at + 100])
+        await ann.expect(["OK 100"])
+
+    ann.send(["HISTORY 100"])
+    await ann.expect(["PAST 1 ann :question", "OK 1"])
+
+
+async def blocks_keep_them_all_out():
+    ann = await Client.open("LOGIN", "ann")
+    await ann.confirm(*(f"BLOCK {name}" for name in STRANGERS))
+    took = await time_to_read("ann", "PAST 1 ann :question")
+    print(f"getting past them took {took * 1000:.1f} ms")
+
+
+run_checks(
+    [they_come_live_and_cost_a_follower_nothing, they_are_all_in_history, blocks_keep_them_all_out]
+)
