@@ -276,11 +276,26 @@ spec fn is_from_history(state: State, reader: Name, notice: Notice) -> Bool {
 }
 
 // The entry belongs in the reader's feed, and this session hasn't had its post.
-pub spec fn Session.is_owed(self, state: State, entry: Entry) -> Bool {
+spec fn Session.is_missing(self, state: State, entry: Entry) -> Bool {
   state.is_in_order()
     and entry.is_kept(state)
     and is_due(state, @feed.reader, entry.event())
     and not @feed.has_had(entry.id)
+}
+
+// The same, for an entry in one of the reader's own sources.
+pub spec fn Session.is_owed(self, state: State, entry: Entry) -> Bool {
+  @is_missing(state, entry) and entry.is_followed(state, @feed.reader)
+}
+
+// That leaves out nobody's post or repost, since a stranger's reply has the same place among the
+// replies to the reader.
+pub proof fn missing_entry_is_owed(session: Session, state: State, entry: Entry) {
+  spec as_answer = Entry { ..entry, source: :replies_to(session.feed.reader) }
+  claim if entry.source is :posts_by(_) | :reposts_by(_) and session.is_missing(state, entry) {
+    session.is_owed(state, entry)
+      or (session.is_owed(state, as_answer) and as_answer.event() == entry.event())
+  }
 }
 
 spec fn Session.passes_nothing_owed(self, before: Session, state: State) -> Bool {
