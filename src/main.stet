@@ -8,6 +8,7 @@ import tasks
 import server/account
 import server/listener
 import server/saved_state
+import ./answers
 import ./histories
 import ./privacy
 import ./state { database }
