@@ -20,7 +20,7 @@ Connect from two terminals, as with `nc 127.0.0.1 9000`. The server's lines are 
 
 The server doesn't speak TLS, and anyone who can reach it can sign up. On a public network, put a TLS proxy in front of it. All clients then have the proxy's address and share the limits on sign-ups and wrong passwords, so the proxy has to limit each client's connections.
 
-**Strangers who can reach the server can fill it, after which new blocks may get `ERR full`.** Sign-up is open, and each account may open any number of sessions and store over 100 MB of posts, or 350 MB as deep quotations or replies.
+**Strangers who can reach the server can fill it, after which new blocks may get `ERR full`.** Sign-up is open, and each account may open any number of sessions and store over 100 MB of posts, or 350 MB as deep quotations or replies. Any of them can also reply to a public post, which reaches its author until one blocks the other.
 
 ## The protocol
 Lines are UTF-8, and end with LF or CR LF. The first is `SIGNUP name password` or `LOGIN name password`, and the connection closes if that fails. A *session* is one signed-in connection, and an account may have several.
@@ -57,9 +57,9 @@ HISTORY's lines have the form of a `POST` line, but begin with `PAST`:
 An *entry* is a post, a reply, a quotation or a kept repost, and they come newest first. A `quoted_in` line doesn't count as one. A k below n means that none is left for now. Asking again goes further back, and also picks up what a new follow, an approval or a lifted block has opened.
 
 ## Who gets what
-- A post or a quotation goes to its author and their followers. A reply goes to its author, and to those who follow both its author and the person it answers. A repost goes to the reposter and their followers. Everyone counts as following themselves.
+- A post or a quotation goes to its author and their followers. A reply goes to its author, to the person it answers, and to those who follow both. The person it answers wrote the post that REPLY named, and needn't follow anyone. A repost goes to the reposter and their followers. Everyone counts as following themselves.
 - A post carries its author's *restrictions*: their blocks, in both directions, and their approval if it's protected. A reply also carries those of the person it answers, on the post that it answers, and every protection that that post carries. A quotation carries all that the quoted post does. So protection holds down any mix of replies and quotations, but the blocks of someone who only posted publicly further up a thread don't reach its later replies.
-- A reader who is ruled out by any of those isn't sent the post, and can't reply to it, repost it or quote it.
+- A reader who is ruled out by any of those isn't sent the post, and can't reply to it, repost it or quote it. That holds for the person answered too, so a protected reply reaches them only if its author has approved them.
 - An entry of history is sent just if it would be sent live, were it to happen now. So following someone opens their older posts, and a deleted post never comes. A post with several such entries comes once, by the newest.
 - A post that came as `PAST` counts as shown. It isn't sent again in that session, and it's withdrawn if it's deleted.
 
@@ -80,9 +80,9 @@ An *entry* is a post, a reply, a quotation or a kept repost, and they come newes
 
 The server uses one core, and every session looks at every post. That took about 10 ms a post for each 1,000 sessions when it was measured, and less in a burst. At the end of the longest chain of quotations, it took up to 30 ms. A reply that carries 100 authors' protection took about 30 ms more than a plain post.
 
-HISTORY looks only at the posts and reposts of those whom the reader follows, and 100 entries took about 1 ms. It starts from the newest the first time, and again after any new follow, approval or lifted block on the site. That took about 25 ms with 10,000 follows, and others wait for it. It then has to get past what the session has had or may not read, which took about 0.2 s for 100,000 posts, and others are served meanwhile.
+HISTORY looks only at the posts and reposts of those whom the reader follows, and at the replies to the reader, and 100 entries took about 1 ms. It starts from the newest the first time, and again after any new follow, approval or lifted block on the site. That took about 25 ms with 10,000 follows, and others wait for it. It then has to get past what the session has had or may not read, which took about 0.2 s for 100,000 posts, and others are served meanwhile.
 
-An earlier version's data still opens, and has no reposts. But that version won't start on data that this one has added to, so take a backup before you upgrade.
+An earlier version's data still opens, and has no reposts if it's from before HISTORY. A version that old won't start on data that this one has added to, so take a backup before you upgrade. Finding the replies to each person takes about 15 bytes of memory for each reply, so a server that was nearly full may get `ERR full` until its limit is raised.
 
 The server admits one session for each 512 KB of its memory limit, which suits sessions of a few thousand posts. If many grow well past that and memory runs short, those that need more are reset, with no `BYE` and no more withdrawals. With 128 MB, 190 sessions that each got every post began to be reset at about 10,000 posts.
 
@@ -114,6 +114,8 @@ Proved of each command (src/commands.stet):
 
 Proved of a thread, after any history of commands (src/threads.stet): a protected post, and every reply or quotation that descends from it, is shown, live or in history, only to its author and to followers whom they approve at that moment, even once posts in between are deleted. That leaves out threads that an earlier version saved, which are only tested.
 
+Proved of a reply, after any history of commands (src/answers.stet): when a session comes to it, live or in history, the author of the post that it answers is sent one copy, unless they've had it, it's deleted or its restrictions rule them out. That holds whoever they follow, and even once that post is deleted. Anyone else who is sent it, other than by a repost or a quotation, wrote it or follows both parties. That HISTORY finds the replies that an earlier version saved is only tested.
+
 Proved about private data (src/commands.stet, src/privacy.stet):
 - Each of the four listings holds all of the asker's own relations of that kind, in order, and nothing else.
 - Someone else's post that you may not read gets the same replies as one that's deleted or never existed.
@@ -137,4 +139,4 @@ The rest is only tested:
 - That a weak password is refused, that a password is checked against the right account's, and the limits on guessing, sign-ups, pace and sizes.
 - That confirmed changes survive a crash, that `ERR` is true when the disk fails, and that things can be taken back when the disk or the memory is full. A new block then works only while the store's reserve lasts.
 
-src/commands.tests compares random histories with a plain model, and src/main.tests runs the whole server with races and disk faults. test/ runs the built program with 1,000 sessions, with a session of 100,000 posts, with history among as many, with the deepest thread, with earlier versions' data, and with its memory full. The limit of 100,000 accounts, and the built program with 10,000 follows or reposts, have only been tried by hand.
+src/commands.tests compares random histories with a plain model, and src/main.tests runs the whole server with races and disk faults. test/ runs the built program with 1,000 sessions, with a session of 100,000 posts, with history among as many, with 50,000 answers to one post, with the deepest thread, with earlier versions' data, and with its memory full. The limit of 100,000 accounts, and the built program with 10,000 follows or reposts, have only been tried by hand.
