@@ -95,38 +95,44 @@ Proved of a session's feed (src/feed.stet), for each post, repost or deletion th
 
 Proved of a whole session, however its reading, its HISTORY requests and everyone's commands are interleaved (src/session.stet, src/histories.stet):
 - A post is shown at most once. It's withdrawn at most once, and only after it was shown.
-- No event is skipped. Once the session has got past a post or a repost that stayed due throughout, it has been sent that post. The event is kept for it until it's over 20,000 behind.
-- A session that has caught up has had a withdrawal for each deleted post that it was shown.
+- No push is skipped. If a post or a repost stays due until the session comes to it, the session gets that post, unless it's full or has fallen over 20,000 posts, reposts and deletions behind.
+- A session that has caught up has had a withdrawal for each deleted post that it was shown. A post that's deleted after the session ends isn't withdrawn when you sign in again.
 
 Proved of history (src/feed.stet, src/scroll.stet, src/session.stet, src/histories.stet):
 - An entry sends just the posts that it would send live at that moment, with the same marks, and they count as shown. `reposted_by` names someone whose repost is still kept.
-- A HISTORY that begins once the session has caught up has ahead of it every entry that's due and whose post the session hasn't had, whatever has happened before. It passes no entry while that's so, and each one that it sends is the newest of those ahead. That assumes that the saved data began in order, which is proved of a new server and only tested for an earlier version's.
-- Its k is below n only when nothing is ahead of it, and an entry ends the session only when that's full.
+- HISTORY skips nothing. If the session has caught up with its pushes when it asks, no entry is passed over while it's due and the session hasn't had its post.
+- Of the entries that it has yet to reach, HISTORY sends the newest first. For data that an earlier version saved, it's only tested that it does so and skips nothing.
+- It stops short of n only when no entry is left, and an entry ends the session only if the session is full.
 
 Proved of each command (src/commands.stet):
 - It's accepted unless one of the reasons in src/refusals.stet applies, and then it gets that reason and changes nothing. This leaves out the server's own refusals: `too_fast`, `full`, `try_later` and `unconfirmed`.
 - A FOLLOW, APPROVE or BLOCK that's accepted takes effect, and so does undoing one.
 - Only you can make or lift your blocks, start your follows, approve your followers, publish under your name or delete your posts.
-- Only you can add or undo your reposts. A new one is kept after the latest post, and takes away only your oldest, if you had 10,000. A repeated one stays where it was, and UNREPOST takes away just the one that it names.
+- Only you can add or undo your reposts. A new one goes at the top of history, and takes away only your oldest, if you had 10,000. A repeated one stays where it was, and UNREPOST takes away just the one that it names.
 - A follow ends just when the follower unfollows, or either blocks the other. An approval ends just when its follow does, or the author ends it.
 - A reply or a quotation is of a post that its author may read, and carries the restrictions that are listed above.
 - Each post, repost and deletion is added to the log that the feeds read, and `OK id` has the new post's id.
 
-Proved of a thread, after any history of commands (src/threads.stet): a protected post, and every reply or quotation that descends from it, is shown, live or in history, only to its author and to followers whom they approve at that moment, even once posts in between are deleted. That leaves out threads that an earlier version saved, which are only tested.
+Proved of a protected thread, live and in history (src/threads.stet):
+- Your protected post, and every reply or quotation that descends from it, is shown only to you and to the followers you approve at that moment. That holds even once posts in between are deleted.
+- **This isn't true of all older threads.** Before replies inherited protection, a reply two or more steps below a protected post could be saved as public. It still is, and so are new answers to it.
 
-Proved of a reply, after any history of commands (src/answers.stet): when a session comes to it, live or in history, the author of the post that it answers is sent one copy, unless they've had it, it's deleted or its restrictions rule them out. That holds whoever they follow, and even once that post is deleted. Anyone else who is sent it, other than by a repost or a quotation, wrote it or follows both parties. That HISTORY finds the replies that an earlier version saved is only tested.
+Proved of a reply, live and in history (src/answers.stet):
+- When your session comes to a reply to your post, it's sent one copy, unless it has had one or the reply is deleted. That holds whoever you follow, and even once you've deleted your post.
+- Blocks and protection still come first. So a protected reply reaches you only if you follow its author, and they've approved you.
+- Nobody else is sent it but its author and those who follow both parties, unless it's reposted or quoted.
 
 Proved about private data (src/commands.stet, src/privacy.stet):
 - Each of the four listings holds all of the asker's own relations of that kind, in order, and nothing else.
-- Someone else's post that you may not read gets the same replies as one that's deleted or never existed.
-- A follow, an approval or a block between two other people makes no difference to any reply that you get.
-- That leaves out HISTORY, how long a reply takes, and the server's own refusals. `ERR blocked` does tell you of a block against you, and a gap in the ids shows that somebody posted.
+- Someone else's post that you may not read gets the same `OK` or `ERR` as one that's deleted or never existed.
+- A follow, an approval or a block between two other people makes no difference to any `OK`, `ERR` or listing that you get.
+- That leaves out HISTORY, how long a request takes, and the server's own refusals. `ERR blocked` does tell you of a block against you, and a gap in the ids shows that somebody posted.
 
 Proved of a connection (src/talk.stet, src/sign_in.stet):
-- It has one session, which reads and acts only as the name that signed in. That takes a saved sign-up, or a passed password check.
-- Each batch of pushes or of history is judged by the data as it is after the previous send, and is handed to the connection once, whole and in order.
+- It has one session, which reads and acts only as the name that signed in. Signing in takes a SIGNUP that the store has accepted, or a passed password check.
+- Pushes and history go out in batches, each handed to the connection once, whole and in order. Each batch goes by the latest follows, approvals, blocks and deletions, but a line that's already on its way isn't called back.
 - When the server ends a session that's behind, it first hands the connection a withdrawal for each deleted post that's still on show, and for no other. That leaves out a connection that's closed, broken or cut off.
-- The session catches up between reading a request and carrying it out, and a command succeeds only once the store has confirmed it. All earlier pushes and replies are flushed before it waits for the disk.
+- The session catches up between reading a request and carrying it out, and a command succeeds only once the store has confirmed it. No earlier line is held back while it waits for the disk.
 
 Proved of every change to the store (src/state.stet): an account is never replaced, a post is never edited or brought back, and a post is never added or deleted without an event in the log. The first two are checked at run time too.
 
@@ -135,8 +141,9 @@ The proofs assume that the store and the listener work as documented. They don't
 The rest is only tested:
 - Parsing a line, and the wording of each line that's sent, including the marks on a post.
 - That a HISTORY finishes, that its batches' counts add up to its k, what it costs, and that others are served during it.
-- That a waiting session is woken by a new event, and that replies and `BYE` are sent.
-- That a weak password is refused, that a password is checked against the right account's, and the limits on guessing, sign-ups, pace and sizes.
+- That a waiting session is woken by a new event, that each request is sent its own `OK` or `ERR`, and that `BYE` is sent.
+- That nobody else can sign in as you: SIGNUP refuses a name that's taken, and LOGIN checks the password against the right account's. Each "only you" above relies on that.
+- That a weak password is refused, and the limits on guessing, sign-ups, pace and sizes.
 - That confirmed changes survive a crash, that `ERR` is true when the disk fails, and that things can be taken back when the disk or the memory is full. A new block then works only while the store's reserve lasts.
 
 src/commands.tests compares random histories with a plain model, and src/main.tests runs the whole server with races and disk faults. test/ runs the built program with 1,000 sessions, with a session of 100,000 posts, with history among as many, with 50,000 answers to one post, with the deepest thread, with earlier versions' data, and with its memory full. The limit of 100,000 accounts, and the built program with 10,000 follows or reposts, have only been tried by hand.
