@@ -19,3 +19,36 @@ Each of these follows README.md and NOTES.md, but could hurt a user. The likelie
 7. **Replies that an earlier version saved under a protected post are public, and HISTORY hands them out.** On test/old_data.tar.gz, a new account that follows ann and bob gets posts 3 to 5, which descend from ann's protected post 1. The owner chose to leave those posts as they were, but that was before there was any HISTORY.
 
 One harmless exception to README.md's limit on wrong passwords, which is the server library's doing: just after a sign-in from the same address, repeating one wrong password gets `ERR try_later` from the sixth try, but the right one still gets `OK`. Different wrong passwords hold it off as described.
+
+## 2027-01-07, at 3cef8f1: one bug
+Tried on the built server, where the last review didn't look:
+- A full disk, and failed writes and syncs, by making those system calls fail. Eight accounts sent about 75,000 commands, racing two sessions each, through 16 kills and shutdowns. Nothing confirmed was lost, nothing refused took effect, and a reader's screen always matched a new session's history.
+- The limits of 100,000 accounts, 50,000 posts and 10,000 follows, blocks and reposts. The four listings, with up to 99,999 names. 120,000 posts made and deleted in 128 MB, and deleting to free full memory.
+- Readers who are slow but never stall, at a shutdown too. `too_slow` and `session_full` with a withdrawal owed. Half-closed connections, and lines split among pushes.
+- Every Unicode character from the space up in a post, and 30 odd passwords, each through a restart. Going back to two earlier versions and forward again. Data that's removed or replaced while in use.
+
+### Bug: at a shutdown, a reader who is catching up is reset with no withdrawal and no `BYE`
+**Input.** Start a fresh server on the loopback address.
+1. ann and bob sign up, and bob sends `FOLLOW ann`. ann: `POST oops` (1), which bob reads.
+2. From here on, bob reads steadily at 200 KB a second, and sends nothing.
+3. ann sends 900 posts of 2,000 bytes at once, and reads her own lines. Then she sends `DELETE 1`, which gets `OK`.
+4. Two seconds later, send the server SIGTERM. bob has read about 230 of the 900.
+
+**The right answer.** bob gets what's already on its way, then `WITHDRAW 1` and `BYE shutdown`. SPEC.md and NOTES.md's rule 5 promise the withdrawal to a connected reader who was shown the post. NOTES.md also says that "a session that's behind when the server ends it skips the remaining posts, and gets its withdrawals", with about 3 seconds to read them at a shutdown.
+
+**What it did.** It skipped nothing. bob read about 350 more posts, and was reset 3.5 seconds after the signal, with neither line. The server exited with 0. A later session doesn't withdraw it either, so the deleted post stays on his screen. That happened in three runs of three, and also to a reader who took 5 MB a second with 18,050 posts to get through.
+
+bob is fast enough. With SIGTERM straight after the DELETE, he gets under 200 more posts and both lines within 2 seconds. With no SIGTERM, he gets all 900 and the withdrawal. This isn't the last review's gap 3, since the deletion was confirmed before the shutdown began.
+
+### For the owner to decide
+These follow README.md and NOTES.md, but could hurt a user. The last review's seven are still open.
+
+1. **Behind the TLS proxy that README.md advises, a stranger can keep anyone from signing in.** While one client guessed at ann's password ten times a second, her right one from the same address got `ERR try_later` 30 times of 30, over 90 seconds. From another address it got `OK`, but a proxy gives everyone the same one. Should the server be able to learn a client's address from the proxy?
+2. **Someone with 10,000 blocks can't stop a new stranger's replies.** `BLOCK` gets `ERR over_quota`, and the stranger's next reply still arrives. Only a block stops replies, and one address may sign up 10,000 accounts in ten days.
+3. **Deleting posts doesn't free a full disk.** On a disk of 12 MB, I deleted 4,200 of about 5,160 posts. `POST` still got `ERR full` 80 seconds later, and after a restart, until the disk was given more room. Deleting does free full memory. Should README.md say how much spare disk to keep?
+4. **One account can hold everyone up.** It had 10,000 follows and 300 sessions, and each sent one `HISTORY 1`. Another user's PING waited up to 1.8 seconds. Any new follow on the site lets it do that again, within its pace.
+
+Harmless differences from README.md:
+- When memory is full, SIGNUP gets `ERR try_later`, and not `ERR full`.
+- The version from before HISTORY does start on this one's data if no repost is kept, and lost nothing.
+- The limit on open files caps sessions too. With a hard limit of 1,024, the 449th got `BYE full`.
