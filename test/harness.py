@@ -8,6 +8,8 @@ import time
 PORT = int(os.environ["PORT"])
 LARGEST = "x" * 2000
 
+server = None  # The process, once run_checks has started it.
+
 
 class Client:
     @staticmethod
@@ -48,7 +50,9 @@ class Client:
 
 
 # Starts the built server with these environment variables, and runs each check against it in turn.
-def run_checks(checks, **settings):
+def run_checks(checks, data="data", **settings):
+    global server
+
     async def run_all():
         for check in checks:
             began = time.monotonic()
@@ -57,7 +61,7 @@ def run_checks(checks, **settings):
 
     _, most_files = resource.getrlimit(resource.RLIMIT_NOFILE)
     resource.setrlimit(resource.RLIMIT_NOFILE, (min(most_files, 16384), most_files))
-    command = [os.environ["PROGRAM"], "--listen", f"127.0.0.1:{PORT}"]
+    command = [os.environ["PROGRAM"], "--listen", f"127.0.0.1:{PORT}", "--data", data]
     server = subprocess.Popen(command, stdout=subprocess.PIPE, env=os.environ | settings)
     try:
         assert server.stdout.readline().startswith(b"listening"), "the server didn't start"
