@@ -3,6 +3,7 @@ import random
 import tasks
 import server/scenarios {
   close, kill, main_host, power_loss, send_sigterm, set_disk_fault, start, wait, write_bytes,
+  write_bytes_until,
 }
 
 with scenarios
@@ -381,6 +382,54 @@ fn receive_at_shutdown(connection: Str) -> Text {
   })
 
   lines
+}
+
+// Ann makes 25 of the largest posts at a time, which is as much as a scene can send at once.
+fn post_in_bulk(rounds: Int) {
+  for _ in 0..rounds {
+    _ = write_bytes("ann", "POST {"x".repeat(2_000)}\n".repeat(25), 10s)
+  }
+}
+
+// Sends the requests without reading what they bring. They wait behind a FOLLOW of Ann on a slow
+// disk, until the client has stopped listening.
+fn send_and_stall(connection: Str, requests: Str) {
+  set_disk_fault(:slow(2s))
+  expect write_bytes(connection, "FOLLOW ann\n{requests}", 1s).bytes().is_empty()
+  set_disk_fault(:ok)
+  wait(10s)
+}
+
+test "however a reader got behind, a shutdown adds little but the withdrawal and BYE" {
+  set_time_limit(120s)
+  with_server(() => {
+    sign_up(["ann", "bob"])
+    post_in_bulk(8)
+    publish("ann", "POST oops", 201)
+    expect send("bob", "REPOST 201") == "OK\nPOST 201 ann reposted_by=bob :oops"
+
+    send_and_stall("bob", each("HISTORY 40\nPING\n", "HISTORY 100\n", "HISTORY 1\n".repeat(200)))
+    post_in_bulk(each(0, 8))
+    expect send("ann", "DELETE 201") == "OK\nWITHDRAW 201"
+
+    // A scene's connection holds 64 KB, the listener as much again, and the session one batch.
+    received = receive_at_shutdown("bob")
+    expect received.size < 150 << 10
+    expect received.lines().count(line => line == "WITHDRAW 201") == 1
+    expect received.ends_with("\nBYE shutdown")
+  })
+}
+
+test "at a shutdown, a client that keeps up has the commands that it already sent carried out" {
+  with_server(() => {
+    sign_up(["ann"])
+    for id in 1..=3 { publish("ann", "POST oops", id) }
+
+    set_disk_fault(:slow(200ms))
+    _ = write_bytes_until("ann", "DELETE 1\nDELETE 2\nDELETE 3\n", 50ms, _ => true)
+    (_, reply) = tasks.all(send_sigterm, () => write_bytes_until("ann", "", 5s, _ => false))
+    expect reply.bytes() == "OK\nWITHDRAW 1\nOK\nWITHDRAW 2\nOK\nWITHDRAW 3\nBYE shutdown\n"
+  })
 }
 
 // ## Blocking

@@ -131,6 +131,11 @@ fn catch_up(edit connection: listener.Connection, edit session: Session) {
       and after listener.Connection.send(_, _) returned _ { saved_state.Database.state called }
   }
 
+  // Once a shutdown has begun, no batch follows another.
+  claim before Session.next_batch(_, _) {
+    after listener.Connection.send(_, _) returned _ { listener.is_draining returned false }
+  }
+
   // Each batch is sent once, whole and in order, and nothing else is.
   claim before listener.Connection.send(_, bytes) {
     listener.Connection.send.calls.size + 1 == Session.next_batch.calls.size
@@ -168,6 +173,11 @@ fn send_history(
   claim before send_past_batch(_, _, _) { Session.start_history returned _ }
   claim if succeeds {
     result == count or (result < count and session.scroll.is_finished())
+  }
+
+  // Once a shutdown has begun, no batch follows another.
+  claim before Session.next_past(_, _, _) {
+    after listener.Connection.send(_, _) returned _ { listener.is_draining returned false }
   }
 
   session.start_history(database.state())

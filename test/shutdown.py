@@ -23,12 +23,17 @@ def read_slowly(connection, last_line=None):
     return received.decode().splitlines()
 
 
+def connect_as_follower(name):
+    connection = socket.create_connection(("127.0.0.1", PORT), timeout=60)
+    connection.sendall(f"SIGNUP {name} correct horse\nFOLLOW ann\n".encode())
+    assert read_slowly(connection, "OK\nOK") == ["OK", "OK"]
+    return connection
+
+
 # Bob has read post 1, which Ann deletes after 900 more. Returns the task in which he reads on.
 async def fall_behind(last_line=None):
     ann = await Client.open("SIGNUP", "ann")
-    bob = socket.create_connection(("127.0.0.1", PORT), timeout=60)
-    bob.sendall(b"SIGNUP bob correct horse\nFOLLOW ann\n")
-    assert read_slowly(bob, "OK\nOK") == ["OK", "OK"]
+    bob = connect_as_follower("bob")
     await ann.run(["POST oops"])
     assert read_slowly(bob, ":oops") == ["POST 1 ann :oops"]
 
@@ -52,5 +57,30 @@ async def otherwise_nothing_is_skipped():
     assert await reading == BACKLOG + ["WITHDRAW 1"]
 
 
+# Each reader has asked for far more than they can read in the time allowed.
+async def shutdown_skips_waiting_requests():
+    ann = await Client.open("SIGNUP", "ann")
+    await ann.run([f"POST {LARGEST}"] * 900)
+    requests = {
+        "pager": "HISTORY 100\n" * 9,
+        "stepper": "HISTORY 1\n" * 900,
+        "quoter": "".join(f"QUOTE {id} look\n" for id in range(1, 901)),
+    }
+    readers = {name: connect_as_follower(name) for name in requests}
+    await ann.run(["POST oops"])
+    for name, reader in readers.items():
+        assert read_slowly(reader, ":oops") == ["POST 901 ann :oops"]
+        reader.sendall(requests[name].encode())
+
+    reading = asyncio.gather(*(asyncio.to_thread(read_slowly, each) for each in readers.values()))
+    await asyncio.sleep(1)
+    await ann.run(["DELETE 901"])
+    harness.server.terminate()
+    for lines in await reading:
+        assert lines.count("WITHDRAW 901") == 1 and lines[-1] == "BYE shutdown"
+    assert harness.server.wait(30) == 0
+
+
 run_checks([shutdown_skips_to_the_withdrawal], data="stopped")
 run_checks([otherwise_nothing_is_skipped], data="running")
+run_checks([shutdown_skips_waiting_requests], data="asked")
