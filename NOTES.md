@@ -18,10 +18,12 @@
 12. Nobody else can undo my repost, and a confirmed repost or undoing holds after a crash.
 13. I don't have to follow someone to get their reply to my post, live or in history. Blocks and protection (rules 1, 2 and 8) still come first.
 14. A reply goes to nobody but its author, those who follow both parties and the person it answers, unless somebody reposts or quotes it.
+15. If I read what's on its way in the time allowed, a shutdown withdraws every post that I was shown and that was deleted before it began.
 
 ## Other rules that a user would notice
 - A reply to a request comes after the pushes for all that happened before the request was read, and before the push that it causes. So PING tells a client that it's up to date.
-- All sessions get events in the same order. But a session that's behind when the server ends it skips the remaining posts, and gets its withdrawals in the order that it was shown the posts. At a shutdown, it has about 3 seconds to read them.
+- All sessions get events in the same order. But a session that's behind when the server ends it skips the remaining posts, and gets its withdrawals in the order that it was shown the posts. At a shutdown, it has about 3 seconds to read them, and what was already on its way.
+- At a shutdown, a client that's keeping up still has the commands that it had sent carried out. One that has over 16 KB on its way, or more than that to catch up on, gets `BYE shutdown` in place of their replies, and they aren't carried out. A HISTORY may be cut short by it too.
 - A post's audience is judged as it's about to be sent to each session. A reader who has fallen behind gets it by the follows, approvals and blocks of that moment, and doesn't get it at all if it has been deleted.
 - Blocking, unfollowing or ending an approval doesn't withdraw what a reader was already shown. A later deletion still does.
 - Protection belongs to a post, and not to an account. Anyone who isn't blocked may follow, and an author approves followers one by one.

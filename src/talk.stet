@@ -13,6 +13,7 @@ import ./sign_in
 import ./state { database, State }
 
 const max_line_size = 4_096
+const max_unread_at_shutdown = 16 << 10  // A client with more on its way isn't keeping up.
 const requests_per_account = rate.Rate { name: "requests", n: 20, per: 1s, burst: 1_000 }
 
 pub const options: listener.Options = listener.Options {
@@ -155,12 +156,23 @@ fn catch_up(edit connection: listener.Connection, edit session: Session) {
     any saved_state.Database<State>.state returned seen { session.feed.position >= seen.events.end }
   }
 
+  if listener.is_draining() and Net.unacked_bytes(connection.socket) > max_unread_at_shutdown {
+    fail listener.EndReason.draining
+  }
+
   end = database.state().events.end
   while session.feed.position < end {
     batch = session.next_batch(database.state())
     connection.send(batch.lines)  // Even a last batch may have withdrawals.
     if batch.end is some(reason) { fail reason }
+    if session.feed.position < end { stop_at_shutdown() }
   }
+}
+
+// The listener tells a session of a shutdown only when it waits for a line. So long work has to
+// ask, or it would use up the time that the reader has for their withdrawals.
+fn stop_at_shutdown() {
+  if listener.is_draining() { fail listener.EndReason.draining }
 }
 
 // Sends up to `count` entries of history, and returns how many there were.
@@ -190,6 +202,7 @@ fn send_history(
     if not tasks.yield_now() { fail listener.EndReason.aborted }
     catch_up(edit connection, edit session)
     connection.flush()
+    stop_at_shutdown()
   }
 }
 
