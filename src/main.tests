@@ -1186,6 +1186,54 @@ test "an answer that races with an unfollow, a deletion and a HISTORY comes once
   })
 }
 
+// ## One's own posts
+
+// Dan follows Bob and Cat, and Cat follows Ann, who has approved her.
+fn with_neighbors(scenario: fn()) {
+  with_server(() => {
+    for name in circle { sign_up([name]) }
+    confirm("dan", ["FOLLOW bob", "FOLLOW cat"])
+    confirm("cat", ["FOLLOW ann"])
+    confirm("ann", ["APPROVE cat"])
+    scenario()
+  })
+}
+
+// Sends a line that publishes a post, once the connection has read its pushes.
+fn publish_next(connection: Str, line: Str, id: Int) {
+  _ = receive(connection)
+  publish(connection, line, id)
+}
+
+// Cat loses the right to read what her posts refer to, first by a block and then by protection.
+fn lose_the_conversations() {
+  publish_next("bob", "POST one", 1)
+  publish_next("cat", "REPLY 1 two", 2)
+  publish_next("cat", "QUOTE 1 three", 3)
+  _ = send("bob", "BLOCK cat")
+  for name in ["bob", "cat"] { reconnect(name) }
+  expect_history("cat", 10, ["PAST 3 cat quotes=1 :three", "PAST 2 cat reply_to=1 :two", "OK 2"])
+  expect_history("bob", 10, ["PAST 1 bob :one", "OK 1"])
+
+  for line in ["REPOST 2", "REPLY 2 x", "QUOTE 3 x"] {
+    expect send("cat", line) == "ERR no_such_post"
+  }
+
+  _ = receive("dan")
+  reaches("cat", "DELETE 2", ["cat", "dan"], "WITHDRAW 2")
+
+  publish_next("ann", "PROTECTED POST four", 4)
+  publish_next("cat", "REPLY 4 five", 5)
+  publish_next("ann", "REPLY 5 six", 6)
+  confirm("ann", ["UNAPPROVE cat"])
+  reconnect("cat")
+  expect_history("cat", 10, ["PAST 5 cat reply_to=4 :five", "PAST 3 cat quotes=1 :three", "OK 2"])
+}
+
+test "my own posts stay in my history after a block or a lost approval, and I can delete them" {
+  with_neighbors(lose_the_conversations)
+}
+
 // ## Limits
 
 test "an account that floods the server is slowed, and others aren't" {
