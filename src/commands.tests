@@ -80,8 +80,12 @@ fn Model.is_protected_above(self, reader: User, id: Int) -> Bool {
 
 fn Model.can_use(self, user: User, id: Int) -> Bool { @is_live(id) and not @is_hidden(user, id) }
 
+fn Model.can_get(self, reader: User, id: Int) -> Bool {
+  @is_live(id) and (@posts[id - 1].author == reader or not @is_hidden(reader, id))
+}
+
 fn Model.push_post(edit self, reader: User, verb: Str, id: Int, via: Str) {
-  if not @is_live(id) or not @shown.add((reader, id)) { return }
+  if not @can_get(reader, id) or not @shown.add((reader, id)) { return }
   post = @posts[id - 1]
   var line = "{verb} {id} {post.author.name}"
   if post.is_protected { line.add(" protected") }
@@ -101,7 +105,7 @@ fn Model.is_in_feed(self, reader: User, entry: ModelEntry) -> Bool {
 // Returns whether the entry was sent.
 fn Model.deliver(edit self, reader: User, verb: Str, entry: ModelEntry) -> Bool {
   id = entry.id
-  if not @is_in_feed(reader, entry) or not @can_use(reader, id) or @shown.has((reader, id)) {
+  if not @is_in_feed(reader, entry) or not @can_get(reader, id) or @shown.has((reader, id)) {
     return false
   }
 

@@ -126,6 +126,11 @@ pub fn Feed.advance(edit self, state: State) -> List<Notice> fails FeedEnd {
     }
   }
 
+  // Nothing keeps the reader's own new post from them.
+  claim if succeeds and next_event is some(:published(id)) {
+    @has_had(id) or state.stored_post(id)?.author != @reader
+  }
+
   // Each post is marked with the way that it really came. One that comes with a quotation is just
   // before that quotation.
   claim if succeeds {

@@ -6,6 +6,7 @@ import ./feed { Feed, FeedEnd, Notice, shows, withdraws }
 import ./names { Name }
 import ./posts { PostId }
 import ./protocol { Timing }
+import ./reposts { Place }
 import ./scroll { Entry, Scroll }
 import ./state { State }
 
@@ -295,6 +296,16 @@ pub proof fn missing_entry_is_owed(session: Session, state: State, entry: Entry)
   claim if entry.source is :posts_by(_) | :reposts_by(_) and session.is_missing(state, entry) {
     session.is_owed(state, entry)
       or (session.is_owed(state, as_answer) and as_answer.event() == entry.event())
+  }
+}
+
+// Whatever the blocks and approvals, the reader is owed each of their own posts that's left.
+pub proof fn own_post_is_owed(session: Session, state: State, id: PostId) {
+  spec reader = session.feed.reader
+  spec place = Place { post_number: Int(id), event_number: 0 }
+  claim if state.is_in_order() and state.stored_post(id)?.author == reader {
+    session.feed.has_had(id)
+      or session.is_owed(state, Entry { source: :posts_by(reader), place, id })
   }
 }
 
