@@ -11,7 +11,7 @@
 5. When a post is deleted, it's withdrawn from every connected reader who was shown it, and from nobody else.
 6. Nobody else can post as me, delete my posts, approve my followers or lift my blocks.
 7. What the server has confirmed, such as a block or a deletion, still holds after a crash.
-8. When I make a protected post, whatever is said in answer to it, however far down, reaches only me and the followers I've approved. That leaves out replies that an earlier version saved, and answers to them (below).
+8. When I make a protected post, whatever is said in answer to it, however far down, reaches only me, the followers I've approved and whoever wrote it. That leaves out replies that an earlier version saved, and answers to them (below).
 9. In a thread with no protected post in it, a reply is restricted only by the blocks of its author and the person it answers.
 10. If I keep asking for history, I get every post that belongs in my feed and that this session hasn't had, newest first, with none skipped and none twice.
 11. History never shows me a post that I couldn't be sent live, and what it shows me is withdrawn if it's deleted.
@@ -19,6 +19,7 @@
 13. I don't have to follow someone to get their reply to my post, live or in history. Blocks and protection (rules 1, 2 and 8) still come first.
 14. A reply goes to nobody but its author, those who follow both parties and the person it answers, unless somebody reposts or quotes it.
 15. If I read what's on its way in the time allowed, a shutdown withdraws every post that I was shown and that was deleted before it began.
+16. I can find in history every post of mine that isn't deleted. Blocks and protection never stop my own post being sent to me, and that brings me nobody else's.
 
 ## Other rules that a user would notice
 - A reply to a request comes after the pushes for all that happened before the request was read, and before the push that it causes. So PING tells a client that it's up to date.
@@ -34,6 +35,7 @@
 - A post that you may not read, or someone else's post that you try to delete, gets `ERR no_such_post`, as a missing one does. Following someone across a block gets `ERR blocked`.
 - Ids count up across the whole site, so a gap shows that somebody posted, but not who or what.
 - You can reply to, repost or quote any post that you may read, even if this session wasn't shown it.
+- Your own post comes by any route, such as a friend's repost, even when someone else's restrictions on it rule you out. Someone else's quotation of it then doesn't.
 - Repeating a repost reaches just the sessions that haven't had the post. If the repost had given way to 10,000 later ones, it makes a new entry in history.
 - UNREPOST changes only history. A session that's behind still gets the repost live.
 - One HISTORY only goes back in time. What a follow, an approval or a lifted block opens while it's being answered may wait for the next one, even if k is below n.

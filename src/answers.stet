@@ -46,7 +46,7 @@ pub fn reply_reaches_the_person_answered_and_no_stranger(
     state.graph.has_follow(reader, author) and state.graph.has_follow(reader, asker)
   proof_only(
     if reader == asker {
-      copies == if was_new and audience.is_permitted(state.graph, asker, reply) { 1 } else { 0 }
+      copies == if was_new and audience.is_sendable(state.graph, asker, reply) { 1 } else { 0 }
     } else {
       copies == 0 or reader == author or follows_both
     }

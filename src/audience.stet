@@ -6,7 +6,7 @@ import ./posts { Party, Post }
 // ## The rules, for claims
 
 // No block stands between the reader and anyone whose restrictions the post carries.
-pub spec fn respects_blocks(graph: Graph, reader: Name, post: Post) -> Bool {
+spec fn respects_blocks(graph: Graph, reader: Name, post: Post) -> Bool {
   every party: Party {
     if post.carries(party) {
       not graph.has_block(reader, party.name) and not graph.has_block(party.name, reader)
@@ -15,7 +15,7 @@ pub spec fn respects_blocks(graph: Graph, reader: Name, post: Post) -> Bool {
 }
 
 // Everyone else whose protection the post carries has approved the reader.
-pub spec fn respects_protection(graph: Graph, reader: Name, post: Post) -> Bool {
+spec fn respects_protection(graph: Graph, reader: Name, post: Post) -> Bool {
   every party: Party {
     if post.carries(party) and party.is_protected and party.name != reader {
       graph.has_approval(reader, party.name)
@@ -25,6 +25,11 @@ pub spec fn respects_protection(graph: Graph, reader: Name, post: Post) -> Bool 
 
 pub spec fn is_permitted(graph: Graph, reader: Name, post: Post) -> Bool {
   respects_blocks(graph, reader, post) and respects_protection(graph, reader, post)
+}
+
+// An author is sent their own post even when they may no longer answer it or pass it on.
+pub spec fn is_sendable(graph: Graph, reader: Name, post: Post) -> Bool {
+  reader == post.author or is_permitted(graph, reader, post)
 }
 
 pub spec fn wants_post(graph: Graph, reader: Name, post: Post) -> Bool {
@@ -43,7 +48,7 @@ pub spec fn wants_reposts(graph: Graph, reader: Name, reposter: Name) -> Bool {
 
 // ## The decisions
 
-// Whether the post's restrictions let this reader have it, by whatever route it comes.
+// Whether the post's restrictions let this reader in. They can't answer it or pass it on otherwise.
 pub fn may_read(graph: Graph, reader: Name, post: Post) -> Bool {
   claim result == is_permitted(graph, reader, post)
 
@@ -64,9 +69,16 @@ fn allows(graph: Graph, party: Party, reader: Name) -> Bool {
     and (not party.is_protected or graph.is_approved(reader, party.name))
 }
 
+// Whether the post may be sent to this reader, by whatever route it comes.
+pub fn may_receive(graph: Graph, reader: Name, post: Post) -> Bool {
+  claim result == is_sendable(graph, reader, post)
+
+  reader == post.author or may_read(graph, reader, post)
+}
+
 // Whether a new post is meant for this reader.
 pub fn is_addressed_to(graph: Graph, reader: Name, post: Post) -> Bool {
-  claim result == (wants_post(graph, reader, post) and is_permitted(graph, reader, post))
+  claim result == (wants_post(graph, reader, post) and is_sendable(graph, reader, post))
 
   is_wanted = match post.link {
     :reply_to(_, answered) => reader == post.author
@@ -75,14 +87,14 @@ pub fn is_addressed_to(graph: Graph, reader: Name, post: Post) -> Bool {
     :standalone | :quote_of(_, _) => graph.is_following(reader, post.author)
   }
 
-  is_wanted and may_read(graph, reader, post)
+  is_wanted and may_receive(graph, reader, post)
 }
 
 // Whether a repost is meant for this reader.
 pub fn is_passed_on_to(graph: Graph, reader: Name, reposter: Name, post: Post) -> Bool {
-  claim result == (wants_reposts(graph, reader, reposter) and is_permitted(graph, reader, post))
+  claim result == (wants_reposts(graph, reader, reposter) and is_sendable(graph, reader, post))
 
   graph.is_following(reader, reposter)
     and not graph.is_blocked(reader, reposter)
-    and may_read(graph, reader, post)
+    and may_receive(graph, reader, post)
 }

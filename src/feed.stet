@@ -62,7 +62,7 @@ spec fn Feed.is_brought(self, state: State, event: Event, id: PostId) -> Bool {
     :deleted(_) => false
   }
 
-  is_wanted and @is_new_and_permitted(state, id)
+  is_wanted and @is_new_and_sendable(state, id)
 }
 
 // Whether it brings a quotation of this post, and so the post too.
@@ -76,13 +76,13 @@ spec fn Feed.is_brought_along(self, state: State, event: Event, id: PostId) -> B
   @is_brought(state, event, quotation)
     and state.stored_post(quotation)?.link is some(:quote_of(quoted, _))
     and quoted == id
-    and @is_new_and_permitted(state, id)
+    and @is_new_and_sendable(state, id)
 }
 
-spec fn Feed.is_new_and_permitted(self, state: State, id: PostId) -> Bool {
+spec fn Feed.is_new_and_sendable(self, state: State, id: PostId) -> Bool {
   not @received.has(id)
     and state.stored_post(id) is some(post)
-    and audience.is_permitted(state.graph, @reader, post)
+    and audience.is_sendable(state.graph, @reader, post)
 }
 
 // Moves past one event, and returns what the reader is to be sent because of it.
@@ -103,13 +103,12 @@ pub fn Feed.advance(edit self, state: State) -> List<Notice> fails FeedEnd {
 
   claim if fails { identical(self, before) } else { @position == before.position + 1 }
 
-  // Whatever the event, nothing is sent that's deleted, across a block, or without approval.
+  // Whatever the event, nothing is sent that's deleted, and nobody else's post is sent across a
+  // block or without approval.
   claim if succeeds {
     every notice in result {
       if notice is :post(id, post, _) {
-        state.stored_post(id) == post
-          and audience.respects_blocks(state.graph, @reader, post)
-          and audience.respects_protection(state.graph, @reader, post)
+        state.stored_post(id) == post and audience.is_sendable(state.graph, @reader, post)
       }
     }
   }
@@ -155,7 +154,7 @@ pub fn Feed.advance(edit self, state: State) -> List<Notice> fails FeedEnd {
       if notice is :post(_, post, route)
           and route is not :quoted_in(_)
           and post.link is :quote_of(quoted, _)
-          and before.is_new_and_permitted(state, quoted) {
+          and before.is_new_and_sendable(state, quoted) {
         result[..=i].any(earlier => shows(earlier, quoted))
       }
     }
@@ -234,12 +233,13 @@ pub fn Feed.recall(edit self, state: State, id: PostId, route: Route) -> List<No
     }
   }
 
-  // Whatever the entry, nothing is sent that's deleted, across a block, or without approval.
+  // Whatever the entry, nothing is sent that's deleted, and nobody else's post is sent across a
+  // block or without approval.
   claim if succeeds {
     every notice in result {
       notice is :post(shown, post, _)
         and state.stored_post(shown) == post
-        and audience.is_permitted(state.graph, @reader, post)
+        and audience.is_sendable(state.graph, @reader, post)
     }
   }
 
@@ -288,7 +288,7 @@ fn Feed.due_post(self, state: State, id: PostId, route: Route) -> Post? {
   is_in_audience = match route {
     :direct => audience.is_addressed_to(state.graph, @reader, post)
     :reposted_by(reposter) => audience.is_passed_on_to(state.graph, @reader, reposter, post)
-    :quoted_in(_) => audience.may_read(state.graph, @reader, post)
+    :quoted_in(_) => audience.may_receive(state.graph, @reader, post)
   }
 
   if is_in_audience { post } else { none }

@@ -1234,6 +1234,21 @@ test "my own posts stay in my history after a block or a lost approval, and I ca
   with_neighbors(lose_the_conversations)
 }
 
+test "my own post is pushed to me across a block, but the post that it quotes isn't" {
+  with_neighbors(() => {
+    publish_next("bob", "POST one", 1)
+    publish_next("cat", "QUOTE 1 two", 2)
+    publish_next("cat", "QUOTE 2 three", 3)
+    _ = send("bob", "BLOCK cat")
+    reconnect("cat")
+    confirm("cat", ["FOLLOW dan"])
+
+    _ = send("dan", "REPOST 3\nQUOTE 3 four")
+    expect receive("cat")
+      == "POST 2 cat quotes=1 quoted_in=3 :two\nPOST 3 cat quotes=2 reposted_by=dan :three"
+  })
+}
+
 // ## Limits
 
 test "an account that floods the server is slowed, and others aren't" {

@@ -63,7 +63,7 @@ pub fn Session.next_batch(edit self, state: State) -> Batch {
   claim before.sent.is_prefix_of(@sent)
   claim result.lines == lines_of(@sent[before.sent.size..], :live)
 
-  // None of them is a post that's deleted, across a block, or without approval.
+  // None of them is a post that's deleted, or someone else's across a block or without approval.
   claim every notice in @sent[before.sent.size..] { is_allowed(state, @feed.reader, notice) }
 
   // It skips no event, and does what each one calls for.
@@ -245,7 +245,7 @@ fn Session.withdraw(edit self, id: PostId) -> List<Notice> {
 
 spec fn is_allowed(state: State, reader: Name, notice: Notice) -> Bool {
   :post(id, post, _) = notice else return true
-  state.stored_post(id) == post and audience.is_permitted(state.graph, reader, post)
+  state.stored_post(id) == post and audience.is_sendable(state.graph, reader, post)
 }
 
 // The reader has had the event's post if it's due, and a deleted post isn't left on show.
@@ -260,10 +260,10 @@ pub spec fn is_due(state: State, reader: Name, event: Event) -> Bool {
   match event {
     :published(id) => state.stored_post(id) is some(post)
       and audience.wants_post(state.graph, reader, post)
-      and audience.is_permitted(state.graph, reader, post)
+      and audience.is_sendable(state.graph, reader, post)
     :reposted(id, reposter) => state.stored_post(id) is some(post)
       and audience.wants_reposts(state.graph, reader, reposter)
-      and audience.is_permitted(state.graph, reader, post)
+      and audience.is_sendable(state.graph, reader, post)
     :deleted(_) => false
   }
 }

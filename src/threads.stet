@@ -12,8 +12,8 @@ import ./state { State }
 pub data Step { user: Name, command: Command }
 
 // The thread is the protected post, and each reply to or quotation of a post in the thread, even if
-// that's deleted later. No feed shows any of it to anyone else whom the author hasn't approved,
-// either live or for an entry of history.
+// that's deleted later. A feed shows anyone else whom the author hasn't approved only what they
+// wrote themselves, either live or for an entry of history.
 pub fn protected_thread_stays_protected(
   edit state: State,
   author: Name,
@@ -41,7 +41,9 @@ pub fn protected_thread_stays_protected(
     return proof_only(true)
   }
 
-  spec shows_thread = notices.any(notice => notice is :post(id, _, _) and thread.has(id))
+  spec shows_thread = notices.any(
+    notice => notice is :post(id, post, _) and thread.has(id) and post.author != feed.reader
+  )
   spec is_approved = feed.reader == author or state.graph.has_approval(feed.reader, author)
   proof_only(not shows_thread or is_approved)
 }
