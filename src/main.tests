@@ -1249,6 +1249,51 @@ test "my own post is pushed to me across a block, but the post that it quotes is
   })
 }
 
+// ## Replies from strangers
+
+// Sends a line many times at once, and returns its replies without the pushes.
+fn send_many(connection: Str, line: Str, count: Int) -> List<Text> {
+  received = write_bytes(connection, "{line}\n".repeat(count), 10s).bytes().utf8_lossy()
+  replies = received.lines().filter(it => it.starts_with("OK") or it.starts_with("ERR"))
+  replies.map(reply => "{reply}")
+}
+
+// The replies to `count` posts, if just the first `accepted` get ids, from `first_id` up.
+fn outcomes(count: Int, accepted: Int, first_id: Int) -> List<Text> {
+  List.filled_by(count, n => if n < accepted { "OK {first_id + n}" } else { "ERR too_fast" })
+}
+
+test "I can reply 30 times in a burst to someone who doesn't follow me, and then once a minute" {
+  with_neighbors(() => {
+    lose_the_conversations()
+    publish_next("ann", "POST seven", 7)
+    publish_next("ann", "POST eight", 8)
+    expect send_many("dan", "REPLY 7 hi", 30) == outcomes(30, 30, first_id: 9)
+    expect receive("ann") == List.filled_by(30, n => "POST {9 + n} dan reply_to=7 :hi").join("\n")
+
+    log_in("phone", "dan")
+    for line in ["REPLY 8 hi", "PROTECTED REPLY 7 hi"] {
+      expect send("phone", line) == "ERR too_fast"
+    }
+
+    expect send("phone", "REPLY 4 hi") == "ERR no_such_post"
+    publish("phone", "REPLY 1 hi", 39)
+    publish("phone", "REPLY 9 hi", 40)
+    publish_next("bob", "REPLY 7 hi", 41)
+    expect receive("ann") == "POST 41 bob reply_to=7 :hi"
+
+    expect send_many("dan", "DELETE 38", 1) == ["OK"]
+    expect send("dan", "REPLY 8 hi") == "ERR too_fast"
+    expect send("ann", "FOLLOW dan") == "WITHDRAW 38\nOK"
+    publish("dan", "REPLY 8 hi", 42)
+    expect send("ann", "UNFOLLOW dan") == "POST 42 dan reply_to=8 :hi\nOK"
+    expect send("dan", "REPLY 8 hi") == "ERR too_fast"
+
+    wait(1m)
+    expect send_many("dan", "REPLY 8 hi", 2) == ["OK 43", "ERR too_fast"]
+  })
+}
+
 // ## Limits
 
 test "an account that floods the server is slowed, and others aren't" {
