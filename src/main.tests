@@ -1294,6 +1294,81 @@ test "I can reply 30 times in a burst to someone who doesn't follow me, and then
   })
 }
 
+// The model counts whole minutes, which is exact since all the sends take less than one.
+test "replies among several people, sessions and posts are limited as a plain count says" (
+  seed: u64,
+) {
+  set_time_limit(120s)
+  with_server(() => {
+    names = ["ann", "bob", "cat"]
+    sign_up(names)
+    for name in names { log_in("{name}-phone", name) }
+    for id in 1..=6 { publish(names[id % 3], "POST question", id) }
+
+    var rng = random.new(seed), next_id = 7
+    var left = Map<(Int, Int), Int>(), follows = Set<(Int, Int)>()
+    for _ in 0..40 {
+      (user, id) = (rng.below(2), 1 + rng.below(6))
+      (other, connection) = (id % 3, "{names[user]}{["", "-phone"][rng.below(2)]}")
+      match rng.below(10) {
+        0 => {
+          minutes = [1, 2, 45][rng.below(3)]
+          wait(1m * minutes, jumps: 2)
+          for pair in left.keys() { left[pair] = min((left.get(pair) else 30) + minutes, 30) }
+        }
+        1 if user != other => {
+          verb = if follows.add((other, user)) { "FOLLOW" } else { "UNFOLLOW" }
+          if verb == "UNFOLLOW" { follows.swap_remove((other, user)) }
+          expect send_many(names[other], "{verb} {names[user]}", 1) == ["OK"]
+        }
+        2 if next_id > 7 => _ = send(connection, "DELETE {next_id - 1}")
+        else => {
+          count = 1 + rng.below(35)
+          var accepted = count
+          if user != other and not follows.has((other, user)) {
+            edit allowance = left.get_or_insert((user, other), 30)
+            accepted = min(count, allowance)
+            allowance -= accepted
+          }
+
+          line = "{["", "PROTECTED "][rng.below(2)]}REPLY {id} hi"
+          expect send_many(connection, line, count) == outcomes(count, accepted, next_id)
+          next_id += accepted
+        }
+      }
+    }
+  })
+}
+
+test "sessions that reply at once share one burst" {
+  with_server(() => {
+    sign_up(["ann", "bob"])
+    log_in("phone", "bob")
+    publish("ann", "POST question", 1)
+    _ = send_many("bob", "REPLY 1 hi", 27)
+    replies = simulate(
+      only: [],
+      () => tasks.map(["bob", "phone"], device => send_many(device, "REPLY 1 hi", 2)),
+    )
+    expect (replies[0] + replies[1]).sorted() == ["ERR too_fast", "OK 29", "OK 30", "OK 31"]
+  })
+}
+
+test "a reply that's refused for another reason isn't counted" {
+  with_server(() => {
+    sign_up(["ann", "bob"])
+    publish("ann", "POST question", 1)
+    publish("ann", "PROTECTED POST secret", 2)
+    expect send_many("bob", "REPLY 2 hi", 31) == List<Text>.filled(31, "ERR no_such_post")
+
+    set_disk_fault(:full)
+    expect send_many("bob", "REPLY 1 hi", 31) == List<Text>.filled(31, "ERR full")
+    set_disk_fault(:ok)
+    wait(10s)
+    expect send_many("bob", "REPLY 1 hi", 31) == outcomes(31, 30, first_id: 3)
+  })
+}
+
 // ## Limits
 
 test "an account that floods the server is slowed, and others aren't" {
