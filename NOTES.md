@@ -20,6 +20,7 @@
 14. A reply goes to nobody but its author, those who follow both parties and the person it answers, unless somebody reposts or quotes it.
 15. If I read what's on its way in the time allowed, a shutdown withdraws every post that I was shown and that was deleted before it began.
 16. I can find in history every post of mine that isn't deleted. Blocks and protection never stop my own post being sent to me, and that brings me nobody else's.
+17. I may reply to a person who doesn't follow me 30 times in a burst, and then once a minute. That changes nothing about who gets a reply that's accepted.
 
 ## Other rules that a user would notice
 - A reply to a request comes after the pushes for all that happened before the request was read, and before the push that it causes. So PING tells a client that it's up to date.
@@ -30,7 +31,8 @@
 - Protection belongs to a post, and not to an account. Anyone who isn't blocked may follow, and an author approves followers one by one.
 - An approval opens the author's older protected posts too. The follower can be sent one through a repost or a quotation, or ask for it with HISTORY or `REPOST id`.
 - History has the replies to your posts that an earlier version saved, even those that it didn't send you.
-- Only a block stops someone's replies to you. They count toward a session's 100,000 posts, like any others.
+- Only a block stops all of someone's replies to you. They count toward a session's 100,000 posts, like any others.
+- A pair's burst of replies comes back at one a minute, so it's whole after half an hour. A reply that's over the limit gets `ERR too_fast` even on a full disk, since only a write can show that the disk is full.
 - A reposted or quoted reply goes to the followers of whoever passed it on, whether or not they follow its two parties. Its restrictions still hold.
 - A post that you may not read, or someone else's post that you try to delete, gets `ERR no_such_post`, as a missing one does. Following someone across a block gets `ERR blocked`.
 - Ids count up across the whole site, so a gap shows that somebody posted, but not who or what.

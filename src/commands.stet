@@ -181,6 +181,12 @@ pub fn run(edit state: State, user: Name, command: Command) -> List<Text> {
   []
 }
 
+// Returns false if the command is a reply that's over the limit. It counts one that isn't.
+pub fn admit(edit state: State, user: Name, command: Command, now: MonotonicTime) -> Bool {
+  :publish(Draft { kind: :reply_to(id), .. }) = command else return true
+  state.reply_limit.admit(state.graph, user, state.readable_post(user, id).author, now)
+}
+
 // Whether the command takes something back, which has to work even when the server is full.
 pub fn is_retraction(command: Command) -> Bool {
   match command {

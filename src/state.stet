@@ -9,6 +9,7 @@ import ./graph { Graph }
 import ./names { Name }
 import ./posts { Post, PostId }
 import ./rejection { Rejection }
+import ./reply_limit { ReplyLimit }
 import ./reposts { Place, Reposts }
 
 const max_accounts = 100_000
@@ -31,6 +32,7 @@ pub type State {
   pub readonly last_post_number: Int = 0,
   pub readonly events: EventLog = EventLog(),
   pub readonly reposts: Reposts = Reposts(),
+  pub reply_limit: ReplyLimit = ReplyLimit(),
 }
 
 pub State is store.Tables

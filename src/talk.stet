@@ -6,7 +6,8 @@ import server/rate
 import server/saved_state
 import ./commands
 import ./feed { FeedEnd }
-import ./protocol { HistoryCount, Request }
+import ./names { Name }
+import ./protocol { Command, HistoryCount, Request }
 import ./rejection { Rejection }
 import ./session { Session }
 import ./sign_in
@@ -247,7 +248,9 @@ fn respond(
     actor == (old session).feed.reader and request == :command(command)
   }
 
-  claim if succeeds and request is :command(_) { saved_state.Database.change returned _ }
+  claim if succeeds and request is :command(_) {
+    saved_state.Database<State>.change<List<Text>?> returned some(_)
+  }
 
   user = session.feed.reader
   if request is not :ping | :quit and not rate.spend(requests_per_account, user, 1) {
@@ -258,11 +261,30 @@ fn respond(
     :ping | :quit => []
     :history(count) => ["{send_history(edit connection, edit session, count)}"]
     :query(query) => commands.answer(database.state(), user, query)
-    :command(command) => state.change((next, tx) => {
-      if commands.is_retraction(command) { tx.allow_when_full() }
-      commands.run(edit next, user, command)
-    })
+    :command(command) => state.change((next, tx) => carry_out(edit next, edit tx, user, command))
+      else fail Rejection.too_fast
   }
+}
+
+// Returns the words that follow OK, or none for a reply that's over the limit. That one is tried
+// out but not saved, so that any other reason to refuse it comes first, even the store's.
+fn carry_out(
+  edit next: State,
+  edit tx: saved_state.Tx,
+  user: Name,
+  command: Command,
+) -> List<Text>? {
+  claim if succeeds {
+    last commands.admit returned is_admitted
+      and is_admitted == (result is not none)
+      and is_admitted == (saved_state.Tx.dry_run never called)
+  }
+
+  if commands.is_retraction(command) { tx.allow_when_full() }
+  words = commands.run(edit next, user, command)
+  if commands.admit(edit next, user, command, Clock.monotonic()) { return words }
+  tx.dry_run()
+  none
 }
 
 // The listener calls this whenever a connection ends, unless handle_connection returned normally.

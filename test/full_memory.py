@@ -16,6 +16,8 @@ async def retractions_use_the_reserve():
     for friend in [ann, cat]:
         await friend.run(["APPROVE bob", "FOLLOW bob", "POST oops"])
     await cat.run(["REPOST 1"])
+    dan = await Client.open("SIGNUP", "dan")
+    await dan.run(["REPLY 2 hi"] * 30)
 
     strangers = [f"stranger_{n:021}" for n in range(300)]
     for name in strangers:
@@ -32,6 +34,9 @@ async def retractions_use_the_reserve():
     # These add thousands of rows, so they can't all fit in what the last post left.
     blocks = [[f"BLOCK {other}" for other in names if other != name] for name in names]
     await asyncio.gather(*map(Client.run, authors, blocks))
+
+    # A reply that's over the limit is refused for the reason that it would be anyway.
+    assert await dan.ask([f"REPLY 2 {LARGEST}"]) == ["ERR full"]
 
     phone = await Client.open("LOGIN", "ann")
     assert await phone.ask([f"POST {LARGEST}"]) == ["ERR full"]

@@ -1,5 +1,6 @@
 #!/usr/bin/env python3
-# Runs the built server with 50,000 answers to one post, all from strangers.
+# Runs the built server with 50,000 answers to one post. Its author follows those who answer only
+# while they go past the limit on strangers.
 import asyncio
 import time
 
@@ -37,11 +38,18 @@ async def they_come_live_and_cost_a_follower_nothing():
     await ann.expect(["OK 1", "POST 1 ann :question"])
     alone = await time_to_read("fan", "PAST 1 ann :question")
 
-    # Each round is short enough that Ann can't fall too far behind, however slowly she reads.
     strangers = [await Client.open("SIGNUP", name) for name in STRANGERS]
-    for at in range(0, len(ANSWERS), 10_000):
-        floods = [each.run([f"REPLY 1 {LARGEST}"] * 100) for each in strangers]
-        await asyncio.gather(expect_answers(ann, "POST", ANSWERS[at : at + 10_000]), *floods)
+    floods = [each.ask([f"REPLY 1 {LARGEST}"] * 40) for each in strangers]
+    _, *outcomes = await asyncio.gather(expect_answers(ann, "POST", ANSWERS[:3_000]), *floods)
+    for replies in outcomes:
+        assert replies[30:] == ["ERR too_fast"] * 10, replies
+
+    # Each round is short enough that Ann can't fall too far behind, however slowly she reads.
+    await ann.confirm(*(f"FOLLOW {name}" for name in STRANGERS))
+    for at in range(3_000, len(ANSWERS), 9_400):
+        floods = [each.run([f"REPLY 1 {LARGEST}"] * 94) for each in strangers]
+        await asyncio.gather(expect_answers(ann, "POST", ANSWERS[at : at + 9_400]), *floods)
+    await ann.confirm(*(f"UNFOLLOW {name}" for name in STRANGERS))
 
     fan.send(["PING"])
     await fan.expect(["POST 1 ann :question", "OK"])
