@@ -1,0 +1,41 @@
+#!/usr/bin/env python3
+# Times another user's PINGs while 300 sessions of an account with 10,000 follows all ask at once.
+# Signing those up takes a minute, so the gate doesn't run this. README.md says how to.
+import asyncio
+import pathlib
+import sys
+
+sys.path.insert(0, str(pathlib.Path(__file__).resolve().parent.parent / "test"))
+from harness import Client, others_are_served_during, run_checks
+
+AUTHORS = [f"author_{n:05}" for n in range(10_000)]
+
+
+async def sign_up_the_readers():
+    for name in ["hub", "other"]:
+        await Client.open("SIGNUP", name)
+
+
+async def follow(names):
+    async def sign_up(some):
+        for name in some:
+            (await Client.open("SIGNUP", name)).writer.close()
+
+    await asyncio.gather(*(sign_up(names[n::4]) for n in range(4)))
+    await (await Client.open("LOGIN", "hub")).confirm(*(f"FOLLOW {name}" for name in names))
+
+
+async def empty_history():
+    await others_are_served_during("HISTORY 1", lambda _: ["OK 0"])
+
+
+# Each run is a restart, which resets the limits on sign-ups and on an account's pace.
+run_checks([sign_up_the_readers])
+for at in range(0, len(AUTHORS), 1_000):
+
+    async def follow_a_thousand():
+        await follow(AUTHORS[at : at + 1_000])
+
+    run_checks([follow_a_thousand])
+
+run_checks([empty_history])
