@@ -8,7 +8,7 @@ import sys
 sys.path.insert(0, str(pathlib.Path(__file__).resolve().parent.parent / "test"))
 from harness import Client, others_are_served_during, run_checks
 
-AUTHORS = [f"author_{n:05}" for n in range(10_000)]
+AUTHORS = [f"a{n:04}" for n in range(10_000)]
 
 
 async def sign_up_the_readers():
@@ -29,6 +29,10 @@ async def empty_history():
     await others_are_served_during("HISTORY 1", lambda _: ["OK 0"])
 
 
+async def longest_listing():
+    await others_are_served_during("FOLLOWING", lambda _: [f"OK {' '.join(AUTHORS)}"])
+
+
 # Each run is a restart, which resets the limits on sign-ups and on an account's pace.
 run_checks([sign_up_the_readers])
 for at in range(0, len(AUTHORS), 1_000):
@@ -39,3 +43,4 @@ for at in range(0, len(AUTHORS), 1_000):
     run_checks([follow_a_thousand])
 
 run_checks([empty_history])
+run_checks([longest_listing])

@@ -964,6 +964,21 @@ test "a stalled HISTORY is judged as it goes on, and what it showed is withdrawn
   })
 }
 
+test "a stalled HISTORY holds up none of the account's other sessions" {
+  with_server(() => {
+    sign_up(["ann", "bob"])
+    post_in_bulk(4)
+    publish("ann", "POST newest", 101)
+    send_and_stall("bob", "HISTORY 100\n")
+
+    devices = ["phone", "tablet"]
+    for device in devices { log_in(device, "bob") }
+    replies = simulate(only: [], () => tasks.map(devices, device => send(device, "HISTORY 1")))
+    expect replies.all(reply => reply == "PAST 101 ann :newest\nOK 1")
+    expect send("phone", "FOLLOWING") == "OK ann"
+  })
+}
+
 test "a post that's reposted and deleted during a HISTORY is shown at most once, and withdrawn" {
   with_server(() => {
     sign_up(["ann", "bob", "cat"])
