@@ -4,6 +4,7 @@ import tasks
 import server/listener
 import server/rate
 import server/saved_state
+import server/slots
 import ./commands
 import ./feed { FeedEnd }
 import ./names { Name }
@@ -193,18 +194,29 @@ fn send_history(
     after listener.Connection.send(_, _) returned _ { listener.is_draining returned false }
   }
 
+  wait_for_turn(session.feed.reader)
   session.start_history(database.state())
   var sent = 0
   loop {
-    sent += send_past_batch(edit connection, edit session, count - sent)
-    if sent == count or session.scroll.is_finished() { return sent }
-
-    // A long search holds up neither other sessions nor this one's pushes.
-    if not tasks.yield_now() { fail listener.EndReason.aborted }
+    // A long search holds up neither this session's pushes nor other sessions.
     catch_up(edit connection, edit session)
     connection.flush()
-    stop_at_shutdown()
+    wait_for_turn(session.feed.reader)
+
+    sent += send_past_batch(edit connection, edit session, count - sent)
+    if sent == count or session.scroll.is_finished() { return sent }
   }
+}
+
+// Call this before each costly step. An account's sessions get through it one at a time, and
+// everyone else runs in between. Nothing is held once it returns, so a session that then stalls
+// holds up no other.
+fn wait_for_turn(user: Name) {
+  if slots.run_when_free(user, () => 1, forever, () => tasks.sleep(0s)) is not some(:woke) {
+    fail listener.EndReason.aborted
+  }
+
+  stop_at_shutdown()
 }
 
 // Returns how many entries it sent.
@@ -260,7 +272,10 @@ fn respond(
   match request {
     :ping | :quit => []
     :history(count) => ["{send_history(edit connection, edit session, count)}"]
-    :query(query) => commands.answer(database.state(), user, query)
+    :query(query) => {
+      wait_for_turn(user)
+      commands.answer(database.state(), user, query)
+    }
     :command(command) => state.change((next, tx) => carry_out(edit next, edit tx, user, command))
       else fail Rejection.too_fast
   }
