@@ -33,6 +33,23 @@ async def longest_listing():
     await others_are_served_during("FOLLOWING", lambda _: [f"OK {' '.join(AUTHORS)}"])
 
 
+async def everyone_posts_and_reposts():
+    async def post(names):
+        for name in names:
+            author = await Client.open("LOGIN", name)
+            await author.run(["POST hello", "REPOST 1"])
+            author.writer.close()
+
+    await asyncio.gather(*(post(AUTHORS[n::4]) for n in range(4)))
+    await (await Client.open("LOGIN", AUTHORS[0])).run(["POST newest"] * 3)
+
+
+async def full_history():
+    await others_are_served_during(
+        "HISTORY 1", lambda attempt: [f"PAST {10_003 - attempt} a0000 :newest", "OK 1"]
+    )
+
+
 # Each run is a restart, which resets the limits on sign-ups and on an account's pace.
 run_checks([sign_up_the_readers])
 for at in range(0, len(AUTHORS), 1_000):
@@ -44,3 +61,4 @@ for at in range(0, len(AUTHORS), 1_000):
 
 run_checks([empty_history])
 run_checks([longest_listing])
+run_checks([everyone_posts_and_reposts, full_history])

@@ -73,7 +73,8 @@ spec fn Entry.leads_to(self, other: Entry) -> Bool {
 
 // Whether the scroll has yet to pass this entry.
 pub spec fn Scroll.will_reach(self, entry: Entry) -> Bool {
-  any head in @heads.items() { head.leads_to(entry) }
+  (entry.source is not :replies_to(_) and @unmerged.has(entry.source.owner()))
+    or any head in @heads.items() { head.leads_to(entry) }
 }
 
 // ## Scrolling
@@ -81,6 +82,7 @@ pub spec fn Scroll.will_reach(self, entry: Entry) -> Bool {
 pub type Scroll {
   pub readonly reader: Name,
   heads: Heap<Entry> = Heap(),         // The next entry of each source that has one.
+  unmerged: List<Name> = [],           // Those whose posts and reposts have yet to join the heads.
   pub readonly openings: Int? = none,  // The graph's count when it last went to the top.
 }
   claim is_heap(@heads.items(), is_newer)
@@ -103,21 +105,7 @@ pub fn Scroll.start(edit self, state: State) {
   if @openings == state.graph.openings { return }
   @openings = state.graph.openings
   @heads.clear()
-  names = state.graph.following(@reader) + [@reader]
-  for at, name in names {
-    invariant every entry: Entry {
-      if state.is_in_order()
-          and entry.is_kept(state)
-          and entry.source is not :replies_to(_)
-          and names[..at].has(entry.source.owner()) {
-        @will_reach(entry)
-      }
-    }
-
-    @add_head(state, :posts_by(name), before: none)
-    @add_head(state, :reposts_by(name), before: none)
-  }
-
+  @unmerged = state.graph.following(@reader) + [@reader]
   @add_head(state, :replies_to(@reader), before: none)
 }
 
@@ -126,11 +114,12 @@ pub fn Scroll.is_finished(self) -> Bool {
     every entry: Entry { not @will_reach(entry) }
   }
 
-  @heads.is_empty()
+  @unmerged.is_empty() and @heads.is_empty()
 }
 
 // Moves past one entry. The State may have changed since the last step, so this returns none if the
-// reader has left the entry's source, or if it's a repost that's no longer kept.
+// reader has left the entry's source, or if it's a repost that's no longer kept. The first steps
+// return none too, and each merges one person's lists, so that no step is long.
 pub fn Scroll.step(edit self, state: State) -> Entry? {
   claim @reader == old @reader and @openings == old @openings
   claim if result is some(found) { found.is_in_place(state) }
@@ -146,6 +135,12 @@ pub fn Scroll.step(edit self, state: State) -> Entry? {
     }
   }
 
+  if @unmerged.pop() is some(name) {
+    @add_head(state, :posts_by(name), before: none)
+    @add_head(state, :reposts_by(name), before: none)
+    return none
+  }
+
   entry = try @heads.pop(is_newer)
   if not state.graph.is_following(@reader, entry.source.owner()) { return none }
   @add_head(state, entry.source, before: entry.place)
@@ -157,7 +152,7 @@ pub fn Scroll.step(edit self, state: State) -> Entry? {
 }
 
 fn Scroll.add_head(edit self, state: State, source: Source, before: Place?) {
-  claim @reader == old @reader and @openings == old @openings
+  claim @reader == old @reader and @openings == old @openings and @unmerged == old @unmerged
   claim every other: Entry {
     if (old self).will_reach(other) or is_left_in(state, source, before, other) {
       @will_reach(other)

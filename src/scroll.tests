@@ -22,9 +22,15 @@ fn Scroll.rest(edit self, state: State) -> List<Text> {
   steps
 }
 
+// Starts the scroll, and takes the steps that come before its first entry.
+fn Scroll.go_to_first(edit self, state: State) {
+  @start(state)
+  while not @unmerged.is_empty() { expect @step(state) is none }
+}
+
 fn started(reader: Name, state: State) -> Scroll {
   var scroll = Scroll(reader)
-  scroll.start(state)
+  scroll.go_to_first(state)
   scroll
 }
 
@@ -101,6 +107,20 @@ test "someone who's unfollowed along the way takes one step, however much they p
   expect scroll.rest(state) == ["-", "cat posted 1"]
 }
 
+test "each person takes a step to merge, and what changes meanwhile keeps its order" {
+  var state = State.new(), scroll = Scroll("cat")
+  for name in [Name("ann"), Name("bob"), Name("dan")] {
+    state.graph.follow("cat", name)
+    state.post_as(name)
+  }
+
+  scroll.start(state)
+  expect scroll.step(state) is none
+  state.post_as("ann")
+  state.delete("dan", PostId(3))
+  expect scroll.rest(state) == ["-", "-", "-", "ann posted 4", "bob posted 2", "ann posted 1"]
+}
+
 test "a scroll carries on from where it was, until something opens" {
   var state = State.new()
   state.graph.follow("cat", "ann")
@@ -112,7 +132,7 @@ test "a scroll carries on from where it was, until something opens" {
   state.graph.follow("cat", "ann")
   state.graph.set_approval("cat", "ann", false)
   state.graph.unblock("cat", "dan")
-  scroll.start(state)
+  scroll.go_to_first(state)
   expect scroll.rest(state) == ["ann posted 1"]
 
   match each(0..3) {
@@ -121,6 +141,6 @@ test "a scroll carries on from where it was, until something opens" {
     else => state.graph.unblock("dan", "cat")
   }
 
-  scroll.start(state)
+  scroll.go_to_first(state)
   expect scroll.rest(state) == ["ann posted 2", "ann posted 1"]
 }
