@@ -432,6 +432,24 @@ test "at a shutdown, a client that keeps up has the commands that it already sen
   })
 }
 
+test "a reader whose command is stuck on the disk at a shutdown still gets the withdrawal" {
+  with_server(() => {
+    sign_up(["ann", "bob", "cat"])
+    confirm("bob", ["FOLLOW ann"])
+    publish("ann", "POST oops", 1)
+    expect receive("bob") == "POST 1 ann :oops"
+
+    // Bob's command is read just before the deletion is confirmed, and outlasts the shutdown.
+    set_disk_fault(:slow(8s))
+    expect write_bytes("ann", "DELETE 1\n", 7s).bytes().is_empty()
+    expect write_bytes("bob", "FOLLOW cat\n", 500ms).bytes().is_empty()
+    expect write_bytes("ann", "", 10s).bytes() == "OK\nWITHDRAW 1\n"
+
+    (_, reply) = tasks.all(send_sigterm, () => write_bytes_until("bob", "", 10s, _ => false))
+    expect reply.bytes() == "ERR unconfirmed\nWITHDRAW 1\nBYE shutdown\n"
+  })
+}
+
 // ## Blocking
 
 test "a block ends both follows, and stops new ones until its maker lifts it" {
