@@ -25,7 +25,7 @@
 ## Other rules that a user would notice
 - A reply to a request comes after the pushes for all that happened before the request was read, and before the push that it causes. So PING tells a client that it's up to date.
 - All sessions get events in the same order. But a session that's behind when the server ends it skips the remaining posts, and gets its withdrawals in the order that it was shown the posts. At a shutdown, it has about 3 seconds to read them, and what was already on its way.
-- At a shutdown, a client that's keeping up still has the commands that it had sent carried out. One that has over 16 KB on its way, or more than that to catch up on, gets `BYE shutdown` in place of their replies, and they aren't carried out. So does any client whose next request is a HISTORY or a listing, or whose HISTORY is under way.
+- At a shutdown, a client that's keeping up still has the commands that it had sent carried out. One that has over 16 KB on its way, or more than that to catch up on, gets `BYE shutdown` in place of their replies, and they aren't carried out. So does any client whose next request is a HISTORY or a listing, or whose HISTORY is under way. A command that then waits about 2 seconds for the disk is given up, with `ERR unconfirmed` if it may have been saved.
 - A post's audience is judged as it's about to be sent to each session. A reader who has fallen behind gets it by the follows, approvals and blocks of that moment, and doesn't get it at all if it has been deleted.
 - Blocking, unfollowing or ending an approval doesn't withdraw what a reader was already shown. A later deletion still does.
 - Protection belongs to a post, and not to an account. Anyone who isn't blocked may follow, and an author approves followers one by one.

@@ -276,9 +276,20 @@ fn respond(
       wait_for_turn(user)
       commands.answer(database.state(), user, query)
     }
-    :command(command) => state.change((next, tx) => carry_out(edit next, edit tx, user, command))
-      else fail Rejection.too_fast
+    :command(command) => tasks.cancel_when(
+      () => state.change((next, tx) => carry_out(edit next, edit tx, user, command)),
+      wait_until_late_in_shutdown,
+    ) else fail Rejection.too_fast
   }
+}
+
+// A session that's still waiting for the disk by then has to stop, or lose its withdrawals.
+fn wait_until_late_in_shutdown() {
+  while not listener.is_draining() {
+    if tasks.sleep(500ms) is not :woke { return }
+  }
+
+  _ = tasks.sleep(2s)
 }
 
 // Returns the words that follow OK, or none for a reply that's over the limit. That one is tried
