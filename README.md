@@ -18,7 +18,7 @@ Connect from two terminals, as with `nc 127.0.0.1 9000`. The server's lines are 
     < OK
     < WITHDRAW 1                    < WITHDRAW 1
 
-The server doesn't speak TLS, and anyone who can reach it can sign up. On a public network, put a TLS proxy in front of it. All clients then have the proxy's address and share the limits on sign-ups and wrong passwords, so the proxy has to limit each client's connections.
+The server doesn't speak TLS, and anyone who can reach it can sign up. On a public network, put a TLS proxy in front of it. All clients then have the proxy's address and share the limits on sign-ups and wrong passwords, so the proxy has to limit each client's connections. **Behind a proxy, anyone can keep any member from signing in, for as long as they keep guessing at that member's password.** The right one then gets `ERR try_later` too, though open sessions aren't affected.
 
 **Strangers who can reach the server can fill it, after which new blocks may get `ERR full`.** Sign-up is open, and each account may open any number of sessions and store over 100 MB of posts, or 350 MB as deep quotations or replies. Any of them can also reply to a public post, which reaches its author until one blocks the other.
 
