@@ -1,7 +1,7 @@
 # Notes
 
 ## Open questions
-- Should a protected reply reach the person it answers, if its author hasn't approved them? Rule 13 would say yes, but rules 2 and 8 say no, and the ticket that added rule 13 doesn't name them. So it doesn't, and its author isn't told. Only a follower can be approved, so to get such a reply you do have to follow its author.
+None.
 
 ## Rules that must always hold
 1. If I block someone, or they block me, neither of us is sent the other's posts, even through somebody else's repost or quotation.
@@ -29,6 +29,7 @@
 - A post's audience is judged as it's about to be sent to each session. A reader who has fallen behind gets it by the follows, approvals and blocks of that moment, and doesn't get it at all if it has been deleted.
 - Blocking, unfollowing or ending an approval doesn't withdraw what a reader was already shown. A later deletion still does.
 - Protection belongs to a post, and not to an account. Anyone who isn't blocked may follow, and an author approves followers one by one.
+- A protected reply gets `OK` whether or not its author has approved the person it answers, and its author isn't told if it doesn't reach them.
 - An approval opens the author's older protected posts too. The follower can be sent one through a repost or a quotation, or ask for it with HISTORY or `REPOST id`.
 - History has the replies to your posts that an earlier version saved, even those that it didn't send you.
 - Only a block stops all of someone's replies to you. They count toward a session's 100,000 posts, like any others.
