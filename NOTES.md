@@ -19,7 +19,7 @@ None.
 13. I don't have to follow someone to get their reply to my post, live or in history. Blocks and protection (rules 1, 2 and 8) still come first.
 14. A reply goes to nobody but its author, those who follow both parties and the person it answers, unless somebody reposts or quotes it.
 15. If I read what's on its way in the time allowed, a shutdown withdraws every post that I was shown and that was deleted before it began.
-16. I can find in history every post of mine that isn't deleted. Blocks and protection never stop my own post being sent to me, and that brings me nobody else's.
+16. I can find in history every post of mine that isn't deleted, within a session's 100,000 posts. Blocks and protection never stop my own post being sent to me, and that brings me nobody else's.
 17. I may reply to a person who doesn't follow me 30 times in a burst, and then once a minute. That changes nothing about who gets a reply that's accepted.
 
 ## Other rules that a user would notice
