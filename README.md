@@ -140,7 +140,7 @@ Proved of a connection (src/talk.stet, src/sign_in.stet):
 - It has one session, which reads and acts only as the name that signed in. Signing in takes a SIGNUP that the store has accepted, or a passed password check.
 - Pushes and history go out in batches, each handed to the connection once, whole and in order. Each batch goes by the latest follows, approvals, blocks and deletions, but a line that's already on its way isn't called back.
 - When the server ends a session that's behind, it first hands the connection a withdrawal for each deleted post that's still on show, and for no other. That leaves out a connection that's closed, broken or cut off.
-- Once a shutdown has begun, a backlog or a HISTORY stops after the batch that's in hand.
+- A backlog or a HISTORY goes on to its next batch only if no shutdown had begun by the time that the last one was handed over.
 - The session catches up between reading a request and carrying it out, and a command succeeds only once the store has confirmed it. No earlier line is held back while it waits for the disk.
 
 Proved of every change to the store (src/state.stet): an account is never replaced, a post is never edited or brought back, and a post is never added or deleted without an event in the log. The first two are checked at run time too.
