@@ -5,22 +5,15 @@ None.
 
 ## Rules that must always hold
 1. If I block someone, or they block me, neither of us is sent the other's posts, even through somebody else's repost or quotation.
-2. My protected posts reach only the followers I've approved, whoever reposts or quotes them.
-3. I'm sent what the people I follow post, repost and quote, their replies to other people I follow, and anyone's replies to my own posts. Nothing else is pushed at me.
-4. I see a post once in a session, however many friends repost it.
-5. When a post is deleted, it's withdrawn from every connected reader who was shown it, and from nobody else.
-6. Nobody else can post as me, delete my posts, approve my followers or lift my blocks.
-7. What the server has confirmed, such as a block or a deletion, still holds after a crash.
-8. When I make a protected post, whatever is said in answer to it, however far down, reaches only me, the followers I've approved and whoever wrote it. That leaves out replies that an earlier version saved, and answers to them (below).
-9. In a thread with no protected post in it, a reply is restricted only by the blocks of its author and the person it answers.
-10. If I keep asking for history, I get every post that belongs in my feed and that this session hasn't had, newest first, with none skipped and none twice.
-11. History never shows me a post that I couldn't be sent live, and what it shows me is withdrawn if it's deleted.
-12. Nobody else can undo my repost, and a confirmed repost or undoing holds after a crash.
-13. I don't have to follow someone to get their reply to my post, live or in history. Blocks and protection (rules 1, 2 and 8) still come first.
-14. A reply goes to nobody but its author, those who follow both parties and the person it answers, unless somebody reposts or quotes it.
-15. If I read what's on its way in the time allowed, a shutdown withdraws every post that I was shown and that was deleted before it began.
-16. I can find in history every post of mine that isn't deleted, within a session's 100,000 posts. Blocks and protection never stop my own post being sent to me, and that brings me nobody else's.
-17. I may reply to a person who doesn't follow me 30 times in a burst, and then once a minute. That changes nothing about who gets a reply that's accepted.
+2. My protected post, and whatever is said in answer to it however far down, reaches only me, the followers I've approved and whoever wrote it, whoever reposts or quotes it. That leaves out replies that an earlier version saved, and answers to them.
+3. In a thread with no protected post in it, a reply is restricted only by the blocks of its author and the person it answers.
+4. I'm sent what the people I follow post, repost and quote, their replies to other people I follow, and anyone's replies to my own posts, live or in history. Nothing else is pushed at me, so a reply goes only to its author, the person it answers and those who follow both, unless somebody reposts or quotes it. Rules 1 and 2 come first.
+5. I see a post once in a session, however many friends repost it.
+6. When a post is deleted, it's withdrawn from every connected reader who was shown it, live or in history, and from nobody else. A shutdown still withdraws each one that was deleted before it began, if I read what's on its way in the time allowed.
+7. Nobody else can post as me, delete my posts, undo my reposts, approve my followers or lift my blocks, and a crash undoes no change that the server has confirmed.
+8. If I keep asking for history, I get every post that belongs in my feed and that this session hasn't had, newest first, with none skipped and none twice. I never get one that I couldn't be sent live.
+9. I can find in history every post of mine that isn't deleted, within a session's 100,000 posts. Blocks and protection never stop my own post being sent to me, and that brings me nobody else's.
+10. I may reply to a person who doesn't follow me 30 times in a burst, and then once a minute.
 
 ## Other rules that a user would notice
 - A reply to a request comes after the pushes for all that happened before the request was read, and before the push that it causes. So PING tells a client that it's up to date.
