@@ -9,6 +9,7 @@ import server/scenarios {
 with scenarios
 
 const password = "correct horse"
+const cast: List<Text> = ["ann", "bob", "cat", "dan"]
 
 fn with_server(scenario: fn()) {
   scenarios.run(main, settings: ["--listen", "127.0.0.1:8090"], scenario)
@@ -30,6 +31,12 @@ fn sign_up(names: [Str]) {
 }
 
 fn log_in(connection: Str, name: Str) { expect send(connection, "LOGIN {name} {password}") == "OK" }
+
+// Starts a new session on the connection that has the account's name.
+fn reconnect(name: Str) {
+  close(name)
+  log_in(name, name)
+}
 
 // Sends each line on the named connection, and expects a bare OK.
 fn confirm(connection: Str, lines: [Str]) {
@@ -391,11 +398,11 @@ fn post_in_bulk(rounds: Int) {
   }
 }
 
-// Sends the requests without reading what they bring. They wait behind a FOLLOW of Ann on a slow
-// disk, until the client has stopped listening.
-fn send_and_stall(connection: Str, requests: Str) {
+// Sends the requests without reading what they bring. They wait behind `change` on a slow disk,
+// until the client has stopped listening.
+fn send_and_stall(connection: Str, change: Str, requests: Str) {
   set_disk_fault(:slow(2s))
-  expect write_bytes(connection, "FOLLOW ann\n{requests}", 1s).bytes().is_empty()
+  expect write_bytes(connection, "{change}\n{requests}", 1s).bytes().is_empty()
   set_disk_fault(:ok)
   wait(10s)
 }
@@ -408,7 +415,8 @@ test "however a reader got behind, a shutdown adds little but the withdrawal and
     publish("ann", "POST oops", 201)
     expect send("bob", "REPOST 201") == "OK\nPOST 201 ann reposted_by=bob :oops"
 
-    send_and_stall("bob", each("HISTORY 40\nPING\n", "HISTORY 100\n", "HISTORY 1\n".repeat(200)))
+    requests = each("HISTORY 40\nPING\n", "HISTORY 100\n", "HISTORY 1\n".repeat(200))
+    send_and_stall("bob", "FOLLOW ann", requests)
     post_in_bulk(each(0, 8))
     expect send("ann", "DELETE 201") == "OK\nWITHDRAW 201"
 
@@ -750,14 +758,20 @@ test "a quotation of a protected post reaches only its author's approved followe
 
 // ## Protected conversations
 
-const circle: List<Text> = ["ann", "bob", "cat", "dan"]
-
-// Each of the four follows the others, and Ann has approved all but Cat.
-fn with_circle(scenario: fn()) {
+// Signs up the cast, and gives Ann a second session, on her phone.
+fn with_cast(scenario: fn()) {
   with_server(() => {
-    for name in circle { sign_up([name]) }
-    for name in circle {
-      for other in circle.filter(other => other != name) { confirm(name, ["FOLLOW {other}"]) }
+    for name in cast { sign_up([name]) }
+    log_in("phone", "ann")
+    scenario()
+  })
+}
+
+// Each of the cast follows the others, and Ann has approved all but Cat.
+fn with_circle(scenario: fn()) {
+  with_cast(() => {
+    for name in cast {
+      for other in cast.filter(other => other != name) { confirm(name, ["FOLLOW {other}"]) }
     }
 
     confirm("ann", ["APPROVE bob", "APPROVE dan"])
@@ -765,15 +779,17 @@ fn with_circle(scenario: fn()) {
   })
 }
 
-// Expects a request to be accepted, and to push this line to these readers and nothing to the rest
-// of the circle.
+// Expects a request to be accepted, and to push this line to each session of these readers, and
+// nothing to the rest of the cast.
 fn reaches(sender: Str, request: Str, readers: [Str], push: Str) {
   (reply, own_push) = send(sender, request).cut('\n')
   expect reply == "OK" or push.starts_with("POST {reply.trim_prefix("OK ")} ")
-  for name in circle {
+  for name in cast {
     pushed: Text = if name == sender { own_push else "" } else { receive(name) }
     expect pushed == if readers.has(name) { push } else { "" }
   }
+
+  expect receive("phone") == if readers.has("ann") { push } else { "" }
 }
 
 test "a conversation stays protected down replies and quotations, past deletions and a restart" {
@@ -797,10 +813,9 @@ test "a conversation stays protected down replies and quotations, past deletions
     reaches("bob", "DELETE 2", approved, "WITHDRAW 2")
     power_loss()
     start([])
-    for name in circle {
-      close(name)
-      log_in(name, name)
-    }
+    for name in cast { reconnect(name) }
+    close("phone")
+    log_in("phone", "ann")
 
     reaches("dan", "REPLY 5 any news?", approved, "POST 9 dan reply_to=5 :any news?")
     confirm("ann", ["APPROVE cat"])
@@ -833,12 +848,6 @@ fn expect_history(connection: Str, count: Int, lines: [Str]) {
   expect send(connection, "HISTORY {count}") == lines.join("\n")
 }
 
-// Starts a new session on the named connection.
-fn reconnect(name: Str) {
-  close(name)
-  log_in(name, name)
-}
-
 const past_1 = "PAST 1 ann quoted_in=6 :one"
 const past_2 = "PAST 2 ann protected :two"
 const past_3_by_bob = "PAST 3 dan reposted_by=bob :three"
@@ -849,7 +858,7 @@ const past_6 = "PAST 6 bob quotes=1 :six"
 // back.
 fn with_missed_posts(scenario: fn()) {
   with_server(() => {
-    for name in circle { sign_up([name]) }
+    for name in cast { sign_up([name]) }
     confirm("cat", ["FOLLOW ann", "FOLLOW bob"])
     close("cat")
     confirm("bob", ["FOLLOW ann"])
@@ -911,7 +920,7 @@ test "a post comes by its newest entry, until that is undone or blocked" {
     expect_history("cat", 1, ["PAST 3 dan reposted_by=ann :three", "OK 1"])
     confirm("ann", ["UNREPOST 3", "UNREPOST 4"])
     confirm("dan", ["UNREPOST 3"])
-    for name in circle { expect receive(name) == "" }
+    for name in cast { expect receive(name) == "" }
 
     reconnect("cat")
     expect_history("cat", 10, [past_1, past_6, past_3_by_bob, past_4, past_2, "OK 4"])
@@ -962,12 +971,8 @@ test "a stalled HISTORY is judged as it goes on, and what it showed is withdrawn
     confirm("ann", ["APPROVE bob"])
     log_in("phone", "bob")
 
-    // Bob has stopped reading by the time that his FOLLOW is saved. So the server is then left
-    // waiting with the first posts, and has yet to judge the rest.
-    set_disk_fault(:slow(2s))
-    expect write_bytes("bob", "FOLLOW cat\nHISTORY 100\n", 1s).bytes().is_empty()
-    set_disk_fault(:ok)
-    wait(10s)
+    // The server is left waiting with the first posts, and has yet to judge the rest.
+    send_and_stall("bob", "FOLLOW cat", "HISTORY 100\n")
 
     (name, line) = each(("ann", "BLOCK bob"), ("ann", "UNAPPROVE bob"), ("phone", "UNFOLLOW ann"))
     confirm(name, [line])
@@ -987,7 +992,7 @@ test "a stalled HISTORY holds up none of the account's other sessions" {
     sign_up(["ann", "bob"])
     post_in_bulk(4)
     publish("ann", "POST newest", 101)
-    send_and_stall("bob", "HISTORY 100\n")
+    send_and_stall("bob", "FOLLOW ann", "HISTORY 100\n")
 
     devices = ["phone", "tablet"]
     for device in devices { log_in(device, "bob") }
@@ -1068,57 +1073,34 @@ test "a repost that's made after a restart is newer than one from before it" {
 
 // ## Answers to one's own posts
 
-// This is `reaches`, for when Ann has a second session.
-fn reaches_each_session(sender: Str, request: Str, readers: [Str], push: Str) {
-  reaches(sender, request, readers, push)
-  expect receive("phone") == if readers.has("ann") { push } else { "" }
-}
-
 test "a reply reaches the person it answers, and nobody else new" {
-  with_server(() => {
-    for name in circle { sign_up([name]) }
-    log_in("phone", "ann")
+  with_cast(() => {
     for name in ["bob", "cat", "dan"] { confirm(name, ["FOLLOW ann"]) }
     confirm("dan", ["FOLLOW bob"])
     everyone = ["ann", "bob", "cat", "dan"]
-    reaches_each_session(
-      "ann",
-      "POST anyone have a ladder?",
-      everyone,
-      "POST 1 ann :anyone have a ladder?",
-    )
+    reaches("ann", "POST anyone have a ladder?", everyone, "POST 1 ann :anyone have a ladder?")
 
     but_cat = ["ann", "bob", "dan"]
-    reaches_each_session("bob", "REPLY 1 I do", but_cat, "POST 2 bob reply_to=1 :I do")
+    reaches("bob", "REPLY 1 I do", but_cat, "POST 2 bob reply_to=1 :I do")
     expect send("ann", "FOLLOWING") == "OK"
-    reaches_each_session("ann", "REPLY 2 thanks", but_cat, "POST 3 ann reply_to=2 :thanks")
-    reaches_each_session("cat", "REPLY 2 me next", ["bob", "cat"], "POST 4 cat reply_to=2 :me next")
+    reaches("ann", "REPLY 2 thanks", but_cat, "POST 3 ann reply_to=2 :thanks")
+    reaches("cat", "REPLY 2 me next", ["bob", "cat"], "POST 4 cat reply_to=2 :me next")
 
     fans = ["bob", "dan"]
-    reaches_each_session("bob", "POST off to the shed", fans, "POST 5 bob :off to the shed")
-    reaches_each_session("bob", "QUOTE 1 good question", fans, "POST 6 bob quotes=1 :good question")
-    reaches_each_session("cat", "REPLY 6 it is", ["bob", "cat"], "POST 7 cat reply_to=6 :it is")
+    reaches("bob", "POST off to the shed", fans, "POST 5 bob :off to the shed")
+    reaches("bob", "QUOTE 1 good question", fans, "POST 6 bob quotes=1 :good question")
+    reaches("cat", "REPLY 6 it is", ["bob", "cat"], "POST 7 cat reply_to=6 :it is")
 
     confirm("ann", ["FOLLOW bob"])
-    reaches_each_session("bob", "REPLY 3 any time", but_cat, "POST 8 bob reply_to=3 :any time")
+    reaches("bob", "REPLY 3 any time", but_cat, "POST 8 bob reply_to=3 :any time")
     confirm("ann", ["UNFOLLOW bob"])
-    reaches_each_session("bob", "REPLY 1 it's red", but_cat, "POST 9 bob reply_to=1 :it's red")
+    reaches("bob", "REPLY 1 it's red", but_cat, "POST 9 bob reply_to=1 :it's red")
 
-    reaches_each_session(
-      "bob",
-      "REPOST 4",
-      ["dan"],
-      "POST 4 cat reply_to=2 reposted_by=bob :me next",
-    )
-    reaches_each_session(
-      "dan",
-      "REPLY 4 then me",
-      ["cat", "dan"],
-      "POST 10 dan reply_to=4 :then me",
-    )
+    reaches("bob", "REPOST 4", ["dan"], "POST 4 cat reply_to=2 reposted_by=bob :me next")
+    reaches("dan", "REPLY 4 then me", ["cat", "dan"], "POST 10 dan reply_to=4 :then me")
 
-    reaches_each_session("dan", "DELETE 10", ["cat", "dan"], "WITHDRAW 10")
-    reaches_each_session("bob", "DELETE 2", but_cat, "WITHDRAW 2")
+    reaches("dan", "DELETE 10", ["cat", "dan"], "WITHDRAW 10")
+    reaches("bob", "DELETE 2", but_cat, "WITHDRAW 2")
   })
 }
 
@@ -1149,7 +1131,7 @@ test "someone who has lost their approval gets no answers from the protected con
 
 test "missed answers are in history, in order and once, even after the question is deleted" {
   with_server(() => {
-    for name in circle { sign_up([name]) }
+    for name in cast { sign_up([name]) }
     confirm("ann", ["FOLLOW cat"])
     publish("ann", "POST question", 1)
     close("ann")
@@ -1223,8 +1205,7 @@ test "an answer that races with an unfollow, a deletion and a HISTORY comes once
 
 // Dan follows Bob and Cat, and Cat follows Ann, who has approved her.
 fn with_neighbors(scenario: fn()) {
-  with_server(() => {
-    for name in circle { sign_up([name]) }
+  with_cast(() => {
     confirm("dan", ["FOLLOW bob", "FOLLOW cat"])
     confirm("cat", ["FOLLOW ann"])
     confirm("ann", ["APPROVE cat"])
@@ -1232,46 +1213,40 @@ fn with_neighbors(scenario: fn()) {
   })
 }
 
-// Sends a line that publishes a post, once the connection has read its pushes.
-fn publish_next(connection: Str, line: Str, id: Int) {
-  _ = receive(connection)
-  publish(connection, line, id)
-}
-
-// Cat loses the right to read what her posts refer to, first by a block and then by protection.
-fn lose_the_conversations() {
-  publish_next("bob", "POST one", 1)
-  publish_next("cat", "REPLY 1 two", 2)
-  publish_next("cat", "QUOTE 1 three", 3)
-  _ = send("bob", "BLOCK cat")
-  for name in ["bob", "cat"] { reconnect(name) }
-  expect_history("cat", 10, ["PAST 3 cat quotes=1 :three", "PAST 2 cat reply_to=1 :two", "OK 2"])
-  expect_history("bob", 10, ["PAST 1 bob :one", "OK 1"])
-
-  for line in ["REPOST 2", "REPLY 2 x", "QUOTE 3 x"] {
-    expect send("cat", line) == "ERR no_such_post"
-  }
-
-  _ = receive("dan")
-  reaches("cat", "DELETE 2", ["cat", "dan"], "WITHDRAW 2")
-
-  publish_next("ann", "PROTECTED POST four", 4)
-  publish_next("cat", "REPLY 4 five", 5)
-  publish_next("ann", "REPLY 5 six", 6)
-  confirm("ann", ["UNAPPROVE cat"])
-  reconnect("cat")
-  expect_history("cat", 10, ["PAST 5 cat reply_to=4 :five", "PAST 3 cat quotes=1 :three", "OK 2"])
-}
-
 test "my own posts stay in my history after a block or a lost approval, and I can delete them" {
-  with_neighbors(lose_the_conversations)
+  with_neighbors(() => {
+    // Cat is shut out of what her posts refer to, first by a block and then by protection.
+    publish("bob", "POST one", 1)
+    publish("cat", "REPLY 1 two", 2)
+    publish("cat", "QUOTE 1 three", 3)
+    _ = send("bob", "BLOCK cat")
+    for name in ["bob", "cat"] { reconnect(name) }
+    expect_history("cat", 10, ["PAST 3 cat quotes=1 :three", "PAST 2 cat reply_to=1 :two", "OK 2"])
+    expect_history("bob", 10, ["PAST 1 bob :one", "OK 1"])
+
+    for line in ["REPOST 2", "REPLY 2 x", "QUOTE 3 x"] {
+      expect send("cat", line) == "ERR no_such_post"
+    }
+
+    _ = receive("dan")
+    reaches("cat", "DELETE 2", ["cat", "dan"], "WITHDRAW 2")
+
+    publish("ann", "PROTECTED POST four", 4)
+    expect receive("cat") == "POST 4 ann protected :four"
+    publish("cat", "REPLY 4 five", 5)
+    expect receive("ann") == "POST 5 cat reply_to=4 :five"
+    publish("ann", "REPLY 5 six", 6)
+    confirm("ann", ["UNAPPROVE cat"])
+    reconnect("cat")
+    expect_history("cat", 10, ["PAST 5 cat reply_to=4 :five", "PAST 3 cat quotes=1 :three", "OK 2"])
+  })
 }
 
 test "my own post is pushed to me across a block, but the post that it quotes isn't" {
   with_neighbors(() => {
-    publish_next("bob", "POST one", 1)
-    publish_next("cat", "QUOTE 1 two", 2)
-    publish_next("cat", "QUOTE 2 three", 3)
+    publish("bob", "POST one", 1)
+    publish("cat", "QUOTE 1 two", 2)
+    publish("cat", "QUOTE 2 three", 3)
     _ = send("bob", "BLOCK cat")
     reconnect("cat")
     confirm("cat", ["FOLLOW dan"])
@@ -1297,33 +1272,39 @@ fn outcomes(count: Int, accepted: Int, first_id: Int) -> List<Text> {
 }
 
 test "I can reply 30 times in a burst to someone who doesn't follow me, and then once a minute" {
-  with_neighbors(() => {
-    lose_the_conversations()
-    publish_next("ann", "POST seven", 7)
-    publish_next("ann", "POST eight", 8)
-    expect send_many("dan", "REPLY 7 hi", 30) == outcomes(30, 30, first_id: 9)
-    expect receive("ann") == List.filled_by(30, n => "POST {9 + n} dan reply_to=7 :hi").join("\n")
+  with_server(() => {
+    sign_up(["ann", "bob", "dan"])
+    confirm("dan", ["FOLLOW bob"])
+    publish("ann", "POST one", 1)
+    publish("ann", "POST two", 2)
+    publish("ann", "PROTECTED POST three", 3)
+    publish("bob", "POST four", 4)
+    expect send_many("dan", "REPLY 1 hi", 30) == outcomes(30, 30, first_id: 5)
+    expect receive("ann") == List.filled_by(30, n => "POST {5 + n} dan reply_to=1 :hi").join("\n")
 
+    // The count is the pair's, whatever the session or the post.
     log_in("phone", "dan")
-    for line in ["REPLY 8 hi", "PROTECTED REPLY 7 hi"] {
+    for line in ["REPLY 2 hi", "PROTECTED REPLY 1 hi"] {
       expect send("phone", line) == "ERR too_fast"
     }
 
-    expect send("phone", "REPLY 4 hi") == "ERR no_such_post"
-    publish("phone", "REPLY 1 hi", 39)
-    publish("phone", "REPLY 9 hi", 40)
-    publish_next("bob", "REPLY 7 hi", 41)
-    expect receive("ann") == "POST 41 bob reply_to=7 :hi"
+    expect send("phone", "REPLY 3 hi") == "ERR no_such_post"
+    publish("phone", "REPLY 4 hi", 35)
+    publish("phone", "REPLY 5 hi", 36)
+    expect receive("bob") == "POST 35 dan reply_to=4 :hi"
+    publish("bob", "REPLY 1 hi", 37)
+    expect receive("ann") == "POST 37 bob reply_to=1 :hi"
 
-    expect send_many("dan", "DELETE 38", 1) == ["OK"]
-    expect send("dan", "REPLY 8 hi") == "ERR too_fast"
-    expect send("ann", "FOLLOW dan") == "WITHDRAW 38\nOK"
-    publish("dan", "REPLY 8 hi", 42)
-    expect send("ann", "UNFOLLOW dan") == "POST 42 dan reply_to=8 :hi\nOK"
-    expect send("dan", "REPLY 8 hi") == "ERR too_fast"
+    // Deleting gives nothing back, and a follow lifts the limit only while it lasts.
+    expect send_many("dan", "DELETE 34", 1) == ["OK"]
+    expect send("dan", "REPLY 2 hi") == "ERR too_fast"
+    expect send("ann", "FOLLOW dan") == "WITHDRAW 34\nOK"
+    publish("dan", "REPLY 2 hi", 38)
+    expect send("ann", "UNFOLLOW dan") == "POST 38 dan reply_to=2 :hi\nOK"
+    expect send("dan", "REPLY 2 hi") == "ERR too_fast"
 
     wait(1m)
-    expect send_many("dan", "REPLY 8 hi", 2) == ["OK 43", "ERR too_fast"]
+    expect send_many("dan", "REPLY 2 hi", 2) == ["OK 39", "ERR too_fast"]
   })
 }
 
@@ -1511,6 +1492,17 @@ test "a post whose sync fails is unconfirmed and isn't pushed, and the server ca
   })
 }
 
+// Expects what's found after a restart to agree with how the request was answered before it.
+fn expect_as_told(told: Str, found: Str, if_done: Str, if_not_done: Str) {
+  if told.starts_with("OK") {
+    expect found == if_done
+  } else if told is "" | "ERR unconfirmed" {
+    expect found == if_done or found == if_not_done
+  } else {
+    expect found == if_not_done
+  }
+}
+
 // This runs many times, each with a different fault inside `simulate`.
 test "whatever fails, OK means done, and any ERR but unconfirmed means not done" {
   set_time_limit(120s)
@@ -1530,14 +1522,7 @@ test "whatever fails, OK means done, and any ERR but unconfirmed means not done"
     power_loss()
     start([])
     log_in("phone", "ann")
-    answer = send("phone", question).lines()[0]
-    if reply.starts_with("OK") {
-      expect answer == if_done
-    } else if reply is "" | "ERR unconfirmed" {
-      expect answer == if_done or answer == if_not_done
-    } else {
-      expect answer == if_not_done
-    }
+    expect_as_told(reply, send("phone", question).lines()[0], if_done, if_not_done)
   })
 }
 
@@ -1553,16 +1538,12 @@ test "whatever fails, a confirmed repost or undoing holds, and a refused one doe
     if request == "UNREPOST 1" { confirm("ann", ["REPOST 1"]) }
     reply = simulate(() => send("ann", request))
 
+    // Ann has had the post, so no push follows.
+    expect reply == "OK" or not reply.starts_with("OK")
+
     power_loss()
     start([])
     log_in("phone", "ann")
-    answer = send("phone", "HISTORY 5")
-    if reply == "OK" {
-      expect answer == if_done
-    } else if reply is "" | "ERR unconfirmed" {
-      expect answer == if_done or answer == if_not_done
-    } else {
-      expect answer == if_not_done
-    }
+    expect_as_told(reply, send("phone", "HISTORY 5"), if_done, if_not_done)
   })
 }
