@@ -1,51 +1,88 @@
-// These tests run the real main on a simulated network, disk and clock.
+// A scene is a test that runs the real main on a simulated network, disk and clock. The scenes are
+// in scenes/, and these are the helpers that several of its files share.
 import random
 import tasks
 import server/scenarios {
   close, kill, main_host, power_loss, send_sigterm, set_disk_fault, start, wait, write_bytes,
-  write_bytes_until,
 }
 
 with scenarios
 
-const password = "correct horse"
-const cast: List<Text> = ["ann", "bob", "cat", "dan"]
+pub const password = "correct horse"
+pub const cast: List<Text> = ["ann", "bob", "cat", "dan"]
 
-fn with_server(scenario: fn()) {
+pub fn with_server(scenario: fn()) {
   scenarios.run(main, settings: ["--listen", "127.0.0.1:8090"], scenario)
 }
 
+// ## Sending and receiving
+
 // Sends a line on the named connection, which stays open, and returns the lines that come back.
-fn send(connection: Str, line: Str) -> Text {
+pub fn send(connection: Str, line: Str) -> Text {
   write_bytes(connection, "{line}\n", 10s).bytes().utf8_lossy().trim_end()
 }
 
 // Returns the lines that have been pushed to the named connection.
-fn receive(connection: Str) -> Text {
+pub fn receive(connection: Str) -> Text {
   write_bytes(connection, "", 1s).bytes().utf8_lossy().trim_end()
 }
 
+// Sends a line many times at once, and returns its replies without the pushes.
+pub fn send_many(connection: Str, line: Str, count: Int) -> List<Text> {
+  received = write_bytes(connection, "{line}\n".repeat(count), 10s).bytes().utf8_lossy()
+  replies = received.lines().filter(it => it.starts_with("OK") or it.starts_with("ERR"))
+  replies.map(reply => "{reply}")
+}
+
+// ## Signing in
+
 // Signs each name up, on a connection of the same name.
-fn sign_up(names: [Str]) {
+pub fn sign_up(names: [Str]) {
   for name in names { expect send(name, "SIGNUP {name} {password}") == "OK" }
 }
 
-fn log_in(connection: Str, name: Str) { expect send(connection, "LOGIN {name} {password}") == "OK" }
+pub fn log_in(connection: Str, name: Str) {
+  expect send(connection, "LOGIN {name} {password}") == "OK"
+}
 
 // Starts a new session on the connection that has the account's name.
-fn reconnect(name: Str) {
+pub fn reconnect(name: Str) {
   close(name)
   log_in(name, name)
 }
 
+// ## Requests that have to work
+
 // Sends each line on the named connection, and expects a bare OK.
-fn confirm(connection: Str, lines: [Str]) {
+pub fn confirm(connection: Str, lines: [Str]) {
   for line in lines { expect send(connection, line) == "OK" }
 }
 
 // Sends a line that publishes a post, and expects the post to get this id.
-fn publish(connection: Str, line: Str, id: Int) {
+pub fn publish(connection: Str, line: Str, id: Int) {
   expect send(connection, line).lines()[0] == "OK {id}"
+}
+
+pub fn expect_history(connection: Str, count: Int, lines: [Str]) {
+  expect send(connection, "HISTORY {count}") == lines.join("\n")
+}
+
+// ## Falling behind
+
+// Ann makes 25 of the largest posts at a time, which is as much as a scene can send at once.
+pub fn post_in_bulk(rounds: Int) {
+  for _ in 0..rounds {
+    _ = write_bytes("ann", "POST {"x".repeat(2_000)}\n".repeat(25), 10s)
+  }
+}
+
+// Sends the requests without reading what they bring. They wait behind `change` on a slow disk,
+// until the client has stopped listening.
+pub fn send_and_stall(connection: Str, change: Str, requests: Str) {
+  set_disk_fault(:slow(2s))
+  expect write_bytes(connection, "{change}\n{requests}", 1s).bytes().is_empty()
+  set_disk_fault(:ok)
+  wait(10s)
 }
 
 // ## Accounts
@@ -367,94 +404,6 @@ test "a reader's queued commands don't hold up a withdrawal, or each other's rep
     wait(5s)
     expect receive("bob").contains("WITHDRAW 1")
     expect first == "OK\n"
-  })
-}
-
-test "a reader who is behind at a shutdown gets the withdrawal before the BYE" {
-  with_server(() => {
-    sign_up(["ann", "bob"])
-    confirm("bob", ["FOLLOW ann"])
-    for id in 1..=60 { publish("ann", "POST {"x".repeat(2_000)}", id) }
-
-    expect send("ann", "DELETE 1") == "OK\nWITHDRAW 1"
-    expect receive_at_shutdown("bob").lines().last_items(2) == ["WITHDRAW 1", "BYE shutdown"]
-  })
-}
-
-// Stops the server, and only then reads what it has for the named connection.
-fn receive_at_shutdown(connection: Str) -> Text {
-  (_, lines) = tasks.all(send_sigterm, () => {
-    wait(500ms)
-    receive(connection)
-  })
-
-  lines
-}
-
-// Ann makes 25 of the largest posts at a time, which is as much as a scene can send at once.
-fn post_in_bulk(rounds: Int) {
-  for _ in 0..rounds {
-    _ = write_bytes("ann", "POST {"x".repeat(2_000)}\n".repeat(25), 10s)
-  }
-}
-
-// Sends the requests without reading what they bring. They wait behind `change` on a slow disk,
-// until the client has stopped listening.
-fn send_and_stall(connection: Str, change: Str, requests: Str) {
-  set_disk_fault(:slow(2s))
-  expect write_bytes(connection, "{change}\n{requests}", 1s).bytes().is_empty()
-  set_disk_fault(:ok)
-  wait(10s)
-}
-
-test "however a reader got behind, a shutdown adds little but the withdrawal and BYE" {
-  set_time_limit(120s)
-  with_server(() => {
-    sign_up(["ann", "bob"])
-    post_in_bulk(8)
-    publish("ann", "POST oops", 201)
-    expect send("bob", "REPOST 201") == "OK\nPOST 201 ann reposted_by=bob :oops"
-
-    requests = each("HISTORY 40\nPING\n", "HISTORY 100\n", "HISTORY 1\n".repeat(200))
-    send_and_stall("bob", "FOLLOW ann", requests)
-    post_in_bulk(each(0, 8))
-    expect send("ann", "DELETE 201") == "OK\nWITHDRAW 201"
-
-    // A scene's connection holds 64 KB, the listener as much again, and the session one batch.
-    received = receive_at_shutdown("bob")
-    expect received.size < 150 << 10
-    expect received.lines().count(line => line == "WITHDRAW 201") == 1
-    expect received.ends_with("\nBYE shutdown")
-  })
-}
-
-test "at a shutdown, a client that keeps up has the commands that it already sent carried out" {
-  with_server(() => {
-    sign_up(["ann"])
-    for id in 1..=3 { publish("ann", "POST oops", id) }
-
-    set_disk_fault(:slow(200ms))
-    _ = write_bytes_until("ann", "DELETE 1\nDELETE 2\nDELETE 3\n", 50ms, _ => true)
-    (_, reply) = tasks.all(send_sigterm, () => write_bytes_until("ann", "", 5s, _ => false))
-    expect reply.bytes() == "OK\nWITHDRAW 1\nOK\nWITHDRAW 2\nOK\nWITHDRAW 3\nBYE shutdown\n"
-  })
-}
-
-test "a reader whose command is stuck on the disk at a shutdown still gets the withdrawal" {
-  with_server(() => {
-    sign_up(["ann", "bob", "cat"])
-    confirm("bob", ["FOLLOW ann"])
-    publish("ann", "POST oops", 1)
-    expect receive("bob") == "POST 1 ann :oops"
-
-    // Bob's command is read just before the deletion is confirmed, and outlasts the shutdown.
-    set_disk_fault(:slow(8s))
-    expect write_bytes("ann", "DELETE 1\n", 7s).bytes().is_empty()
-    expect write_bytes("bob", "FOLLOW cat\n", 500ms).bytes().is_empty()
-    expect write_bytes("ann", "", 10s).bytes() == "OK\nWITHDRAW 1\n"
-
-    (_, reply) = tasks.all(send_sigterm, () => write_bytes_until("bob", "", 10s, _ => false))
-    expect reply.bytes() == "ERR unconfirmed\nWITHDRAW 1\nBYE shutdown\n"
   })
 }
 
@@ -843,10 +792,6 @@ test "the blocks of someone who posted publicly further up don't reach a later r
 }
 
 // ## History
-
-fn expect_history(connection: Str, count: Int, lines: [Str]) {
-  expect send(connection, "HISTORY {count}") == lines.join("\n")
-}
 
 const past_1 = "PAST 1 ann quoted_in=6 :one"
 const past_2 = "PAST 2 ann protected :two"
@@ -1258,13 +1203,6 @@ test "my own post is pushed to me across a block, but the post that it quotes is
 }
 
 // ## Replies from strangers
-
-// Sends a line many times at once, and returns its replies without the pushes.
-fn send_many(connection: Str, line: Str, count: Int) -> List<Text> {
-  received = write_bytes(connection, "{line}\n".repeat(count), 10s).bytes().utf8_lossy()
-  replies = received.lines().filter(it => it.starts_with("OK") or it.starts_with("ERR"))
-  replies.map(reply => "{reply}")
-}
 
 // The replies to `count` posts, if just the first `accepted` get ids, from `first_id` up.
 fn outcomes(count: Int, accepted: Int, first_id: Int) -> List<Text> {
