@@ -7,8 +7,6 @@ import ../main {
 
 with scenarios
 
-// ## Protected conversations
-
 // Signs up the cast, and gives Ann a second session, on her phone.
 fn with_cast(scenario: fn()) {
   with_server(() => {
@@ -30,6 +28,16 @@ fn with_circle(scenario: fn()) {
   })
 }
 
+// Dan follows Bob and Cat, and Cat follows Ann, who has approved her.
+fn with_neighbors(scenario: fn()) {
+  with_cast(() => {
+    confirm("dan", ["FOLLOW bob", "FOLLOW cat"])
+    confirm("cat", ["FOLLOW ann"])
+    confirm("ann", ["APPROVE cat"])
+    scenario()
+  })
+}
+
 // Expects a request to be accepted, and to push this line to each session of these readers, and
 // nothing to the rest of the cast.
 fn reaches(sender: Str, request: Str, readers: [Str], push: Str) {
@@ -42,6 +50,8 @@ fn reaches(sender: Str, request: Str, readers: [Str], push: Str) {
 
   expect receive("phone") == if readers.has("ann") { push } else { "" }
 }
+
+// ## Protected conversations
 
 test "a conversation stays protected down replies and quotations, past deletions and a restart" {
   with_circle(() => {
@@ -224,16 +234,6 @@ test "an answer that races with an unfollow, a deletion and a HISTORY comes once
 }
 
 // ## One's own posts
-
-// Dan follows Bob and Cat, and Cat follows Ann, who has approved her.
-fn with_neighbors(scenario: fn()) {
-  with_cast(() => {
-    confirm("dan", ["FOLLOW bob", "FOLLOW cat"])
-    confirm("cat", ["FOLLOW ann"])
-    confirm("ann", ["APPROVE cat"])
-    scenario()
-  })
-}
 
 test "my own posts stay in my history after a block or a lost approval, and I can delete them" {
   with_neighbors(() => {

@@ -127,7 +127,7 @@ test "a reply that's refused for another reason isn't counted" {
   })
 }
 
-// ## Limits
+// ## Requests and sign-ups
 
 test "an account that floods the server is slowed, and others aren't" {
   with_server(() => {
