@@ -11,17 +11,17 @@ import ./names { Name }
 import ./protocol { Command, HistoryCount, Request }
 import ./rejection { Rejection }
 import ./session { Session }
+import ./shutdown
 import ./sign_in
 import ./state { database, State }
 
 const max_line_size = 4_096
-const max_unread_at_shutdown = 16 << 10  // A client with more on its way isn't keeping up.
 const requests_per_account = rate.Rate { name: "requests", n: 20, per: 1s, burst: 1_000 }
 
 pub const options: listener.Options = listener.Options {
   idle_timeout: 30s,
   request_read_timeout: 30s,
-  shutdown_timeout: 4s,
+  shutdown_timeout: shutdown.timeout,
   memory_per_connection: 256 << 10,  // A typical session, which remembers a few thousand posts.
 }
 
@@ -158,23 +158,14 @@ fn catch_up(edit connection: listener.Connection, edit session: Session) {
     any saved_state.Database<State>.state returned seen { session.feed.position >= seen.events.end }
   }
 
-  if listener.is_draining() and Net.unacked_bytes(connection.socket) > max_unread_at_shutdown {
-    fail listener.EndReason.draining
-  }
-
+  shutdown.end_session_if_behind(connection.socket)
   end = database.state().events.end
   while session.feed.position < end {
     batch = session.next_batch(database.state())
     connection.send(batch.lines)  // Even a last batch may have withdrawals.
     if batch.end is some(reason) { fail reason }
-    if session.feed.position < end { stop_at_shutdown() }
+    if session.feed.position < end { shutdown.end_session_if_begun() }
   }
-}
-
-// The listener tells a session of a shutdown only when it waits for a line. So long work has to
-// ask, or it would use up the time that the reader has for their withdrawals.
-fn stop_at_shutdown() {
-  if listener.is_draining() { fail listener.EndReason.draining }
 }
 
 // Sends up to `count` entries of history, and returns how many there were.
@@ -216,7 +207,7 @@ fn wait_for_turn(user: Name) {
     fail listener.EndReason.aborted
   }
 
-  stop_at_shutdown()
+  shutdown.end_session_if_begun()
 }
 
 // Returns how many entries it sent.
@@ -276,20 +267,10 @@ fn respond(
       wait_for_turn(user)
       commands.answer(database.state(), user, query)
     }
-    :command(command) => tasks.cancel_when(
-      () => state.change((next, tx) => carry_out(edit next, edit tx, user, command)),
-      wait_until_late_in_shutdown,
+    :command(command) => shutdown.limit_disk_wait(
+      () => state.change((next, tx) => carry_out(edit next, edit tx, user, command))
     ) else fail Rejection.too_fast
   }
-}
-
-// A session that's still waiting for the disk by then has to stop, or lose its withdrawals.
-fn wait_until_late_in_shutdown() {
-  while not listener.is_draining() {
-    if tasks.sleep(500ms) is not :woke { return }
-  }
-
-  _ = tasks.sleep(2s)
 }
 
 // Returns the words that follow OK, or none for a reply that's over the limit. That one is tried
