@@ -252,7 +252,7 @@ fn respond(
   }
 
   claim if succeeds and request is :command(_) {
-    saved_state.Database<State>.change<List<Text>?> returned some(_)
+    saved_state.Database<State>.change<Outcome> returned :saved(_)
   }
 
   user = session.feed.reader
@@ -267,31 +267,36 @@ fn respond(
       wait_for_turn(user)
       commands.answer(database.state(), user, query)
     }
-    :command(command) => shutdown.limit_disk_wait(
-      () => state.change((next, tx) => carry_out(edit next, edit tx, user, command))
-    ) else fail Rejection.too_fast
+    :command(command) => match save(user, command) {
+      :saved(words) => words
+      :over_reply_limit => fail Rejection.too_fast
+    }
   }
 }
 
-// Returns the words that follow OK, or none for a reply that's over the limit. That one is tried
-// out but not saved, so that any other reason to refuse it comes first, even the store's.
-fn carry_out(
-  edit next: State,
-  edit tx: saved_state.Tx,
-  user: Name,
-  command: Command,
-) -> List<Text>? {
+// What became of a command that nothing else refused.
+type Outcome = saved(words: List<Text>) | over_reply_limit
+
+fn save(user: Name, command: Command) -> Outcome {
+  shutdown.limit_disk_wait(
+    () => state.change((next, tx) => carry_out(edit next, edit tx, user, command))
+  )
+}
+
+// A reply that's over the limit doesn't fail here. It's tried out but not saved, so that any other
+// reason to refuse it comes first, even the store's.
+fn carry_out(edit next: State, edit tx: saved_state.Tx, user: Name, command: Command) -> Outcome {
   claim if succeeds {
-    last commands.admit returned is_admitted
-      and is_admitted == (result is not none)
-      and is_admitted == (saved_state.Tx.dry_run never called)
+    last commands.admit returned is_within_limit
+      and is_within_limit == (result is :saved(_))
+      and is_within_limit == (saved_state.Tx.dry_run never called)
   }
 
   if commands.is_retraction(command) { tx.allow_when_full() }
   words = commands.run(edit next, user, command)
-  if commands.admit(edit next, user, command, Clock.monotonic()) { return words }
+  if commands.admit(edit next, user, command, Clock.monotonic()) { return :saved(words) }
   tx.dry_run()
-  none
+  :over_reply_limit
 }
 
 // The listener calls this whenever a connection ends, unless handle_connection returned normally.
