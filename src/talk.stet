@@ -1,10 +1,8 @@
 // Handles one connection. A change gets its reply only once it's on disk.
 import net
-import tasks
 import server/listener
 import server/rate
 import server/saved_state
-import server/slots
 import ./commands
 import ./feed { FeedEnd }
 import ./names { Name }
@@ -14,6 +12,7 @@ import ./session { Session }
 import ./shutdown
 import ./sign_in
 import ./state { database, State }
+import ./turns
 
 const max_line_size = 4_096
 const requests_per_account = rate.Rate { name: "requests", n: 20, per: 1s, burst: 1_000 }
@@ -185,29 +184,18 @@ fn send_history(
     after listener.Connection.send(_, _) returned _ { listener.is_draining returned false }
   }
 
-  wait_for_turn(session.feed.reader)
+  turns.wait_or_end_session(session.feed.reader)
   session.start_history(database.state())
   var sent = 0
   loop {
     // A long search holds up neither this session's pushes nor other sessions.
     catch_up(edit connection, edit session)
     connection.flush()
-    wait_for_turn(session.feed.reader)
+    turns.wait_or_end_session(session.feed.reader)
 
     sent += send_past_batch(edit connection, edit session, count - sent)
     if sent == count or session.scroll.is_finished() { return sent }
   }
-}
-
-// Call this before each costly step. An account's sessions get through it one at a time, and
-// everyone else runs in between. Nothing is held once it returns, so a session that then stalls
-// holds up no other.
-fn wait_for_turn(user: Name) {
-  if slots.run_when_free(user, () => 1, forever, () => tasks.sleep(0s)) is not some(:woke) {
-    fail listener.EndReason.aborted
-  }
-
-  shutdown.end_session_if_begun()
 }
 
 // Returns how many entries it sent.
@@ -264,7 +252,7 @@ fn respond(
     :ping | :quit => []
     :history(count) => ["{send_history(edit connection, edit session, count)}"]
     :query(query) => {
-      wait_for_turn(user)
+      turns.wait_or_end_session(user)
       commands.answer(database.state(), user, query)
     }
     :command(command) => match save(user, command) {
