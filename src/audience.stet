@@ -1,4 +1,5 @@
-// Who gets a post.
+// Who gets a post, and who may answer it or pass it on. Both take meeting the post's restrictions,
+// except that an author always gets their own.
 import ./graph { Graph }
 import ./names { Name }
 import ./posts { Party, Post }
@@ -23,13 +24,13 @@ spec fn respects_protection(graph: Graph, reader: Name, post: Post) -> Bool {
   }
 }
 
-pub spec fn is_permitted(graph: Graph, reader: Name, post: Post) -> Bool {
+pub spec fn meets_restrictions(graph: Graph, reader: Name, post: Post) -> Bool {
   respects_blocks(graph, reader, post) and respects_protection(graph, reader, post)
 }
 
 // An author is sent their own post even when they may no longer answer it or pass it on.
 pub spec fn is_sendable(graph: Graph, reader: Name, post: Post) -> Bool {
-  reader == post.author or is_permitted(graph, reader, post)
+  reader == post.author or meets_restrictions(graph, reader, post)
 }
 
 pub spec fn wants_post(graph: Graph, reader: Name, post: Post) -> Bool {
@@ -48,9 +49,10 @@ pub spec fn wants_reposts(graph: Graph, reader: Name, reposter: Name) -> Bool {
 
 // ## The decisions
 
-// Whether the post's restrictions let this reader in. They can't answer it or pass it on otherwise.
-pub fn may_read(graph: Graph, reader: Name, post: Post) -> Bool {
-  claim result == is_permitted(graph, reader, post)
+// Whether this reader may reply to the post, repost it or quote it. Even its author may not, if
+// someone else's restrictions on it rule them out.
+pub fn may_answer_or_pass_on(graph: Graph, reader: Name, post: Post) -> Bool {
+  claim result == meets_restrictions(graph, reader, post)
 
   // Whatever else a post carries, its own author's blocks and protection hold.
   claim if graph.has_block(reader, post.author) or graph.has_block(post.author, reader) {
@@ -73,7 +75,7 @@ fn allows(graph: Graph, party: Party, reader: Name) -> Bool {
 pub fn may_receive(graph: Graph, reader: Name, post: Post) -> Bool {
   claim result == is_sendable(graph, reader, post)
 
-  reader == post.author or may_read(graph, reader, post)
+  reader == post.author or may_answer_or_pass_on(graph, reader, post)
 }
 
 // Whether a new post is meant for this reader.

@@ -164,7 +164,7 @@ pub fn run(edit state: State, user: Name, command: Command) -> List<Text> {
       some(:reposted(id, by)) => command == :repost(id)
         and by == user
         and before.stored_post(id) is some(post)
-        and audience.is_permitted(before.graph, user, post)
+        and audience.meets_restrictions(before.graph, user, post)
       some(:deleted(id)) => command == :delete(id) and state.stored_post(id) is none
       none => false
     }
@@ -184,7 +184,7 @@ pub fn run(edit state: State, user: Name, command: Command) -> List<Text> {
 // Returns false if the command is a reply that's over the limit. It counts one that isn't.
 pub fn admit(edit state: State, user: Name, command: Command, now: MonotonicTime) -> Bool {
   :publish(Draft { kind: :reply_to(id), .. }) = command else return true
-  state.reply_limit.admit(state.graph, user, state.readable_post(user, id).author, now)
+  state.reply_limit.admit(state.graph, user, state.post_to_answer_or_pass_on(user, id).author, now)
 }
 
 // Whether the command takes something back, which has to work even when the server is full.
@@ -220,13 +220,14 @@ spec fn ends_follow(user: Name, command: Command, reader: Name, author: Name) ->
     or (user == author and command == :relate(:block, reader))
 }
 
-// A reply or a quotation is of a post that its author may read. A quotation carries all of that
-// post's restrictions. A reply carries those of that post's author, and all of its protections.
+// The author of a reply or a quotation meets the restrictions of the post that it refers to. A
+// quotation carries all of those. A reply carries those of that post's author, and all of its
+// protections.
 spec fn is_as_drafted(state: State, author: Name, draft: Draft, post: Post) -> Bool {
   is_linked = match draft.kind {
     :standalone => post.link is :standalone
     :reply_to(id) => state.stored_post(id) is some(parent)
-      and audience.is_permitted(state.graph, author, parent)
+      and audience.meets_restrictions(state.graph, author, parent)
       and post.link is :reply_to(linked, answered)
       and linked == id
       and answered == Party { name: parent.author, is_protected: parent.is_protected }
@@ -237,7 +238,7 @@ spec fn is_as_drafted(state: State, author: Name, draft: Draft, post: Post) -> B
             or (party.is_protected and parent.carries(party)))
       }
     :quote_of(id) => state.stored_post(id) is some(quoted)
-      and audience.is_permitted(state.graph, author, quoted)
+      and audience.meets_restrictions(state.graph, author, quoted)
       and post.link is :quote_of(linked, parties)
       and linked == id
       and every party: Party { parties.has(party) == quoted.carries(party) }
@@ -257,11 +258,11 @@ fn compose(state: State, author: Name, draft: Draft) -> Post {
   match draft.kind {
     :standalone => {}
     :reply_to(id) => {
-      parent = state.readable_post(author, id)
+      parent = state.post_to_answer_or_pass_on(author, id)
       post.link = :reply_to(id, parent.own_party())
       post.inherited = posts.inherited_from(parent)
     }
-    :quote_of(id) => post.link = posts.quote_link(id, state.readable_post(author, id))
+    :quote_of(id) => post.link = posts.quote_link(id, state.post_to_answer_or_pass_on(author, id))
   }
 
   post

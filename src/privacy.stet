@@ -1,4 +1,4 @@
-// Proves that no reply gives away a post that the asker may not read, or what other people have
+// Proves that no reply gives away a post that's hidden from the asker, or what other people have
 // done among themselves. Each function makes a request twice, on either side of a secret change,
 // and compares the replies. Nothing calls them: main.stet imports this file so that they're proved.
 import ./audience
@@ -24,7 +24,7 @@ fn reply_to(state: State, user: Name, command: Command) -> Reply {
   :accepted(commands.run(edit draft, user, command) catch reason { return :refused(reason) })
 }
 
-// Someone else's post that the user may not read can't be told from a deleted one.
+// Someone else's post whose restrictions rule the user out can't be told from a deleted one.
 pub fn hidden_post_changes_no_reply(
   edit state: State,
   user: Name,
@@ -36,7 +36,7 @@ pub fn hidden_post_changes_no_reply(
 
   post = state.post(id) else return proof_only(true)
   if post.author == user { return proof_only(true) }
-  spec is_hidden = not audience.is_permitted(state.graph, user, post)
+  spec is_hidden = not audience.meets_restrictions(state.graph, user, post)
 
   spec was = state
   (reply, listing) = (reply_to(state, user, command), commands.answer(state, user, query))
@@ -77,7 +77,8 @@ pub fn others_relation_changes_no_reply(
   prove every name: Name { state.is_signed_up(name) == was.is_signed_up(name) }
   prove every id: PostId { state.stored_post(id) == was.stored_post(id) }
   prove every post: Post {
-    audience.is_permitted(state.graph, user, post) == audience.is_permitted(was.graph, user, post)
+    audience.meets_restrictions(state.graph, user, post)
+      == audience.meets_restrictions(was.graph, user, post)
   }
 
   prove refusals.reason(state, user, command) == refusals.reason(was, user, command)

@@ -15,7 +15,7 @@ pub spec fn reason(state: State, user: Name, command: Command) -> Rejection? {
     :relate(_, other) if not state.is_signed_up(other) => :no_such_user
     :relate(relation, other) => against_relation(state.graph, user, relation, other)
     :publish(draft) => against_post(state, user, draft.kind)
-    :repost(id) => if is_readable(state, user, id) { none } else { :no_such_post }
+    :repost(id) => if is_missing_or_restricted(state, user, id) { :no_such_post } else { none }
     :unrepost(_) => none
     :delete(id) => if state.stored_post(id)?.author == user { none } else { :no_such_post }
   }
@@ -34,7 +34,7 @@ spec fn against_relation(graph: Graph, user: Name, relation: Relation, other: Na
 
 spec fn against_post(state: State, user: Name, kind: DraftKind) -> Rejection? {
   match kind {
-    :reply_to(id) | :quote_of(id) if not is_readable(state, user, id) => :no_such_post
+    :reply_to(id) | :quote_of(id) if is_missing_or_restricted(state, user, id) => :no_such_post
     :quote_of(id) if state.stored_post(id) is some(quoted) and chain_size(quoted) > 100 => :too_deep
     :reply_to(id) if state.stored_post(id) is some(parent) and thread_size(parent) > 100 =>
       :too_deep
@@ -42,8 +42,9 @@ spec fn against_post(state: State, user: Name, kind: DraftKind) -> Rejection? {
   }
 }
 
-spec fn is_readable(state: State, user: Name, id: PostId) -> Bool {
-  state.stored_post(id) is some(post) and audience.is_permitted(state.graph, user, post)
+spec fn is_missing_or_restricted(state: State, user: Name, id: PostId) -> Bool {
+  post = state.stored_post(id) else return true
+  not audience.meets_restrictions(state.graph, user, post)
 }
 
 // How many different parties a quotation of this post would quote.

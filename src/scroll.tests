@@ -3,7 +3,7 @@ import ./posts { Post }
 fn State.post_as(edit self, author: Name) { _ = @publish(Post { author, body: "hello" }) }
 
 fn State.reply_as(edit self, author: Name, id: Int) {
-  parent = @readable_post(author, PostId(id))
+  parent = @post_to_answer_or_pass_on(author, PostId(id))
   _ = @publish(Post { author, link: :reply_to(PostId(id), parent.own_party()), body: "yes" })
 }
 

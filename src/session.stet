@@ -64,7 +64,9 @@ pub fn Session.next_batch(edit self, state: State) -> Batch {
   claim result.lines == lines_of(@sent[before.sent.size..], :live)
 
   // None of them is a post that's deleted, or someone else's across a block or without approval.
-  claim every notice in @sent[before.sent.size..] { is_allowed(state, @feed.reader, notice) }
+  claim every notice in @sent[before.sent.size..] {
+    is_sendable_notice(state, @feed.reader, notice)
+  }
 
   // It skips no event, and does what each one calls for.
   claim before.feed.position <= @feed.position <= max(before.feed.position, state.events.end)
@@ -111,7 +113,7 @@ fn Session.advance(edit self, state: State) -> List<Notice> fails FeedEnd {
   }
 
   claim if succeeds {
-    every notice in result { is_allowed(state, @feed.reader, notice) }
+    every notice in result { is_sendable_notice(state, @feed.reader, notice) }
   }
 
   claim if succeeds { next_event is some(event) and @has_handled(state, event) }
@@ -131,7 +133,10 @@ pub fn Session.next_past(edit self, state: State, wanted: Int) -> (Batch, Int) {
   claim @feed.reader == before.feed.reader and @feed.position == before.feed.position
   claim before.sent.is_prefix_of(@sent)
   claim result.0.lines == lines_of(@sent[before.sent.size..], :past)
-  claim every notice in @sent[before.sent.size..] { is_allowed(state, @feed.reader, notice) }
+  claim every notice in @sent[before.sent.size..] {
+    is_sendable_notice(state, @feed.reader, notice)
+  }
+
   claim @only_adds_to(before, state)
 
   claim every notice in @sent[before.sent.size..] { is_from_history(state, @feed.reader, notice) }
@@ -176,7 +181,8 @@ fn Session.step_back(edit self, state: State) -> List<Notice> fails FeedEnd {
 
   claim if succeeds {
     every notice in result {
-      is_allowed(state, @feed.reader, notice) and is_from_history(state, @feed.reader, notice)
+      is_sendable_notice(state, @feed.reader, notice)
+        and is_from_history(state, @feed.reader, notice)
     }
   }
 
@@ -243,7 +249,8 @@ fn Session.withdraw(edit self, id: PostId) -> List<Notice> {
   notices
 }
 
-spec fn is_allowed(state: State, reader: Name, notice: Notice) -> Bool {
+// The notice is a withdrawal, or else shows a post that's stored and is sendable to the reader.
+spec fn is_sendable_notice(state: State, reader: Name, notice: Notice) -> Bool {
   :post(id, post, _) = notice else return true
   state.stored_post(id) == post and audience.is_sendable(state.graph, reader, post)
 }

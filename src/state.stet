@@ -154,10 +154,10 @@ pub fn State.newest_reply_to(self, name: Name, before: PostId?) -> PostId? {
   @posts.all_with_key(it => it.answered, name).before(before).reversed().limit(1).keys().first()
 }
 
-// A post that the user may not read is refused just as a missing one is.
-pub fn State.readable_post(self, user: Name, id: PostId) -> Post {
+// A post whose restrictions rule the user out is refused just as a missing one is.
+pub fn State.post_to_answer_or_pass_on(self, user: Name, id: PostId) -> Post {
   post = @posts.get(id) else fail Rejection.no_such_post
-  if not audience.may_read(@graph, user, post) { fail Rejection.no_such_post }
+  if not audience.may_answer_or_pass_on(@graph, user, post) { fail Rejection.no_such_post }
   post
 }
 
@@ -175,7 +175,7 @@ pub fn State.publish(edit self, take post: Post) -> PostId {
 
 // Even a repost that's already kept reaches whoever is connected.
 pub fn State.repost(edit self, user: Name, id: PostId) {
-  _ = @readable_post(user, id)
+  _ = @post_to_answer_or_pass_on(user, id)
   @events.add(:reposted(id, user))
   @reposts.add(user, id, Place { post_number: @last_post_number, event_number: @events.end })
 }
