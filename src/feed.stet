@@ -53,19 +53,28 @@ pub spec fn event_of(id: PostId, route: Route) -> Event {
   if route is :reposted_by(reposter) { :reposted(id, reposter) } else { :published(id) }
 }
 
-// Whether the event brings this post itself to a reader who hasn't had it.
-spec fn Feed.is_brought(self, state: State, event: Event, id: PostId) -> Bool {
-  post = state.stored_post(id) else return false
-  is_wanted = match event {
-    :published(published) => published == id and audience.wants_post(state.graph, @reader, post)
-    :reposted(reposted, by) => reposted == id and audience.wants_reposts(state.graph, @reader, by)
+// Whether the event's own post belongs in the reader's feed, even if they've had it already.
+pub spec fn is_due(state: State, reader: Name, event: Event) -> Bool {
+  match event {
+    :published(id) => state.stored_post(id) is some(post)
+      and audience.wants_post(state.graph, reader, post)
+      and audience.is_sendable(state.graph, reader, post)
+    :reposted(id, reposter) => state.stored_post(id) is some(post)
+      and audience.wants_reposts(state.graph, reader, reposter)
+      and audience.is_sendable(state.graph, reader, post)
     :deleted(_) => false
   }
-
-  is_wanted and @is_new_and_sendable(state, id)
 }
 
-// Whether it brings a quotation of this post, and so the post too.
+// Whether that post is this one, and is both due and new to this feed.
+spec fn Feed.is_brought(self, state: State, event: Event, id: PostId) -> Bool {
+  event is :published(own) | :reposted(own, _)
+    and own == id
+    and is_due(state, @reader, event)
+    and not @received.has(id)
+}
+
+// Whether the event brings a quotation of this post, and so the post too.
 spec fn Feed.is_brought_along(self, state: State, event: Event, id: PostId) -> Bool {
   quotation = match event {
     :published(published) => published
@@ -113,7 +122,7 @@ pub fn Feed.advance(edit self, state: State) -> List<Notice> fails FeedEnd {
     }
   }
 
-  // The reader is sent one copy of each post that's due, and nothing else.
+  // The reader is sent one copy of each post that the event brings, and nothing else.
   claim if succeeds and next_event is some(event) {
     every id: PostId {
       result.count(notice => shows(notice, id))
@@ -203,10 +212,10 @@ pub fn Feed.recall(edit self, state: State, id: PostId, route: Route) -> List<No
 
   spec before = old self
   spec event = event_of(id, route)
-  spec is_due = before.is_brought(state, event, id)
+  spec is_sent = before.is_brought(state, event, id)
 
   claim @reader == before.reader and @position == before.position
-  claim if is_due and before.received.size >= 100_000 { fails :session_full } else { succeeds }
+  claim if is_sent and before.received.size >= 100_000 { fails :session_full } else { succeeds }
   claim if fails { identical(self, before) }
 
   // The reader is sent one copy of each post that the event would bring live, and nothing else.
@@ -225,10 +234,10 @@ pub fn Feed.recall(edit self, state: State, id: PostId, route: Route) -> List<No
   // The entry's own post is last, and only the post that it quotes can come before it.
   claim if succeeds {
     match result {
-      [] => not is_due
-      [:post(own, _, via)] => is_due and own == id and via == route
+      [] => not is_sent
+      [:post(own, _, via)] => is_sent and own == id and via == route
       [:post(_, _, :quoted_in(quotation)), :post(own, _, via)] =>
-        is_due and quotation == id and own == id and via == route
+        is_sent and quotation == id and own == id and via == route
       else => false
     }
   }
@@ -254,14 +263,15 @@ pub fn Feed.recall(edit self, state: State, id: PostId, route: Route) -> List<No
     }
   }
 
-  if @received.size >= max_received and @due_post(state, id, route) is not none {
+  if @received.size >= max_received and @post_to_show(state, id, route) is not none {
     fail FeedEnd.session_full
   }
 
   @offer(state, id, route)
 }
 
-// Shows a post if it's due. A quotation is preceded by the post that it quotes, if that's due too.
+// Shows a post if it's due and new. A quotation is preceded by the post that it quotes, if that's
+// new and sendable.
 fn Feed.offer(edit self, state: State, id: PostId, route: Route) -> List<Notice> {
   post = @admit(state, id, route) else return []
   var notices = List<Notice>()
@@ -274,15 +284,15 @@ fn Feed.offer(edit self, state: State, id: PostId, route: Route) -> List<Notice>
   notices
 }
 
-// Returns the post and counts it as shown, if it's due.
+// Returns the post if it's to be shown, and remembers that it was.
 fn Feed.admit(edit self, state: State, id: PostId, route: Route) -> Post? {
-  post = try @due_post(state, id, route)
+  post = try @post_to_show(state, id, route)
   @received[id] = :shown
   post
 }
 
 // Returns the post if it's new to this session and the reader is in its audience.
-fn Feed.due_post(self, state: State, id: PostId, route: Route) -> Post? {
+fn Feed.post_to_show(self, state: State, id: PostId, route: Route) -> Post? {
   if @received.has(id) { return none }
   post = try state.post(id)  // It may have been deleted before this reader got to it.
   is_in_audience = match route {

@@ -2,11 +2,12 @@
 // commands are interleaved. Nothing calls these functions: main.stet imports this file so that
 // they're proved. That the real connection sends each batch is claimed in talk.stet.
 import ./commands
+import ./feed { is_due }
 import ./names { Name }
 import ./posts { PostId }
 import ./protocol { Command }
 import ./scroll { Entry }
-import ./session { is_due, Session, times_shown, times_withdrawn }
+import ./session { Session, times_shown, times_withdrawn }
 import ./state { State }
 
 pub type Step =

@@ -2,7 +2,7 @@
 // handed out, so that its claims are about the whole session and not just one event.
 import ./audience
 import ./events { Event }
-import ./feed { Feed, FeedEnd, Notice, shows, withdraws }
+import ./feed { Feed, FeedEnd, is_due, Notice, shows, withdraws }
 import ./names { Name }
 import ./posts { PostId }
 import ./protocol { Timing }
@@ -260,18 +260,6 @@ pub spec fn Session.has_handled(self, state: State, event: Event) -> Bool {
   match event {
     :published(id) | :reposted(id, _) => @feed.has_had(id) or not is_due(state, @feed.reader, event)
     :deleted(id) => state.stored_post(id) is not none or not @is_on_show(id)
-  }
-}
-
-pub spec fn is_due(state: State, reader: Name, event: Event) -> Bool {
-  match event {
-    :published(id) => state.stored_post(id) is some(post)
-      and audience.wants_post(state.graph, reader, post)
-      and audience.is_sendable(state.graph, reader, post)
-    :reposted(id, reposter) => state.stored_post(id) is some(post)
-      and audience.wants_reposts(state.graph, reader, reposter)
-      and audience.is_sendable(state.graph, reader, post)
-    :deleted(_) => false
   }
 }
 
