@@ -27,6 +27,9 @@ pub type Link =
   | reply_to(id: PostId, party: Party)
   | quote_of(id: PostId, parties: List<Party>)
 
+// A quotation keeps all that it takes on in its link. A reply's link has only the person it
+// answers, who also decides where it's sent, and the rest is in `inherited`. That field was added
+// later, with a default, so that the replies that earlier versions saved still open as they were.
 pub data Post {
   author: Name,
   is_protected: Bool = false,
