@@ -10,8 +10,8 @@ import ./rejection { Rejection }
 import ./reposts { Place }
 import ./state { State }
 
-// Returns the words that follow OK in the reply.
-pub fn answer(state: State, user: Name, query: Query) -> List<Text> {
+// Returns the words that follow OK in the response.
+pub fn listing(state: State, user: Name, query: Query) -> List<Text> {
   // A listing has just the asker's own relations, all of them, in order and once each.
   claim every name: Name {
     result.has(name) == is_listed(state.graph, user, query, name)
@@ -39,7 +39,7 @@ spec fn is_listed(graph: Graph, user: Name, query: Query, name: Name) -> Bool {
   }
 }
 
-// Returns the words that follow OK in the reply.
+// Returns the words that follow OK in the response.
 pub fn run(edit state: State, user: Name, command: Command) -> List<Text> {
   spec before = old state
 
@@ -182,7 +182,12 @@ pub fn run(edit state: State, user: Name, command: Command) -> List<Text> {
 }
 
 // Returns false if the command is a reply that's over the limit. It counts one that isn't.
-pub fn admit(edit state: State, user: Name, command: Command, now: MonotonicTime) -> Bool {
+pub fn admit_under_reply_limit(
+  edit state: State,
+  user: Name,
+  command: Command,
+  now: MonotonicTime,
+) -> Bool {
   :publish(Draft { kind: :reply_to(id), .. }) = command else return true
   state.reply_limit.admit(state.graph, user, state.post_to_answer_or_pass_on(user, id).author, now)
 }

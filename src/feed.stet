@@ -273,10 +273,10 @@ pub fn Feed.recall(edit self, state: State, id: PostId, route: Route) -> List<No
 // Shows a post if it's due and new. A quotation is preceded by the post that it quotes, if that's
 // new and sendable.
 fn Feed.offer(edit self, state: State, id: PostId, route: Route) -> List<Notice> {
-  post = @admit(state, id, route) else return []
+  post = @count_as_shown(state, id, route) else return []
   var notices = List<Notice>()
   if post.link is :quote_of(quoted_id, _)
-      and @admit(state, quoted_id, :quoted_in(id)) is some(quoted) {
+      and @count_as_shown(state, quoted_id, :quoted_in(id)) is some(quoted) {
     notices.push(:post(quoted_id, quoted, :quoted_in(id)))
   }
 
@@ -285,7 +285,7 @@ fn Feed.offer(edit self, state: State, id: PostId, route: Route) -> List<Notice>
 }
 
 // Returns the post if it's to be shown, and remembers that it was.
-fn Feed.admit(edit self, state: State, id: PostId, route: Route) -> Post? {
+fn Feed.count_as_shown(edit self, state: State, id: PostId, route: Route) -> Post? {
   post = try @post_to_show(state, id, route)
   @received[id] = :shown
   post

@@ -1,6 +1,6 @@
-// Proves that no reply gives away a post that's hidden from the asker, or what other people have
+// Proves that no response gives away a post that's hidden from the asker, or what other people have
 // done among themselves. Each function makes a request twice, on either side of a secret change,
-// and compares the replies. Nothing calls them: main.stet imports this file so that they're proved.
+// and compares the responses. Nothing calls them: main.stet imports this file to have them proved.
 import ./audience
 import ./commands
 import ./names { Name }
@@ -10,9 +10,9 @@ import ./refusals
 import ./rejection { Rejection }
 import ./state { State }
 
-type Reply = accepted(words: List<Text>) | refused(Rejection)
+type Response = accepted(words: List<Text>) | refused(Rejection)
 
-fn reply_to(state: State, user: Name, command: Command) -> Reply {
+fn response_to(state: State, user: Name, command: Command) -> Response {
   claim match refusals.reason(state, user, command) {
     some(reason) => result == :refused(reason)
     none => result is :accepted(words) and commands.is_confirmation(words, state, command)
@@ -20,12 +20,12 @@ fn reply_to(state: State, user: Name, command: Command) -> Reply {
 
   var draft = copy state
 
-  // allow(lost-edit): only the reply matters.
+  // allow(lost-edit): only the response matters.
   :accepted(commands.run(edit draft, user, command) catch reason { return :refused(reason) })
 }
 
 // Someone else's post whose restrictions rule the user out can't be told from a deleted one.
-pub fn hidden_post_changes_no_reply(
+pub fn hidden_post_changes_no_response(
   edit state: State,
   user: Name,
   command: Command,
@@ -39,7 +39,7 @@ pub fn hidden_post_changes_no_reply(
   spec is_hidden = not audience.meets_restrictions(state.graph, user, post)
 
   spec was = state
-  (reply, listing) = (reply_to(state, user, command), commands.answer(state, user, query))
+  (response, listing) = (response_to(state, user, command), commands.listing(state, user, query))
   state.delete(post.author, id) catch _ { return proof_only(false) }
 
   // The user's own quota is untouched, so every reason to refuse is as it was.
@@ -48,13 +48,13 @@ pub fn hidden_post_changes_no_reply(
     refusals.reason(state, user, command) == refusals.reason(was, user, command)
   }
 
-  is_same =
-    reply == reply_to(state, user, command) and listing == commands.answer(state, user, query)
+  is_same = response == response_to(state, user, command)
+    and listing == commands.listing(state, user, query)
   proof_only(not is_hidden or is_same)
 }
 
 // A follow, an approval or a block between two other people makes no difference to a command.
-pub fn others_relation_changes_no_reply(
+pub fn others_relation_changes_no_response(
   edit state: State,
   user: Name,
   command: Command,
@@ -66,10 +66,10 @@ pub fn others_relation_changes_no_reply(
 
   if user == one or user == other { return true }
   spec was = state
-  before = reply_to(state, user, command)
+  before = response_to(state, user, command)
   _ = commands.run(edit state, one, :relate(relation, other)) catch _ { return true }
 
-  // Each thing that a reply to this user depends on is as it was.
+  // Each thing that a response to this user depends on is as it was.
   prove state.graph.follow_count(user) == was.graph.follow_count(user)
   prove state.graph.block_count(user) == was.graph.block_count(user)
   prove state.post_count(user) == was.post_count(user)
@@ -82,7 +82,7 @@ pub fn others_relation_changes_no_reply(
   }
 
   prove refusals.reason(state, user, command) == refusals.reason(was, user, command)
-  before == reply_to(state, user, command)
+  before == response_to(state, user, command)
 }
 
 // Nor does it make any to a listing.
@@ -97,9 +97,9 @@ pub fn others_relation_changes_no_listing(
   claim result
 
   if user == one or user == other { return true }
-  before = commands.answer(state, user, query)
+  before = commands.listing(state, user, query)
   _ = commands.run(edit state, one, :relate(relation, other)) catch _ { return true }
-  after = commands.answer(state, user, query)
+  after = commands.listing(state, user, query)
   prove every word in before { after.has(word) }
   prove every word in after { before.has(word) }
   proof same_members_sorted(before, after, (a, b) => a < b)

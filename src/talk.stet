@@ -31,7 +31,7 @@ pub fn handle_connection(edit connection: listener.Connection) {
   claim Session.new.calls.size <= 1
   claim before Session.new(reader, _) { sign_in.identify returned reader }
   claim before commands.run(_, user, _) { sign_in.identify returned user }
-  claim before commands.answer(_, user, _) { sign_in.identify returned user }
+  claim before commands.listing(_, user, _) { sign_in.identify returned user }
 
   // Only these three take lines from the session, and they send all that they take.
   claim never uses Session.next_batch except [delivery.catch_up]
@@ -112,7 +112,7 @@ fn read_line_or_news(edit connection: listener.Connection, position: Int) -> Lis
   connection.read_line_or(max_line_size, news.key, () => news.is_due())
 }
 
-// Returns the words that follow OK in the reply.
+// Returns the words that follow OK in the response.
 fn respond(
   edit connection: listener.Connection,
   edit session: Session,
@@ -137,7 +137,7 @@ fn respond(
     :history(count) => ["{delivery.send_history(edit connection, edit session, count)}"]
     :query(query) => {
       turns.wait_or_end_session(user)
-      commands.answer(database.state(), user, query)
+      commands.listing(database.state(), user, query)
     }
     :command(command) => match save(user, command) {
       :saved(words) => words
@@ -159,14 +159,17 @@ fn save(user: Name, command: Command) -> Outcome {
 // reason to refuse it comes first, even the store's.
 fn carry_out(edit next: State, edit tx: saved_state.Tx, user: Name, command: Command) -> Outcome {
   claim if succeeds {
-    last commands.admit returned is_within_limit
+    last commands.admit_under_reply_limit returned is_within_limit
       and is_within_limit == (result is :saved(_))
       and is_within_limit == (saved_state.Tx.dry_run never called)
   }
 
   if commands.is_retraction(command) { tx.allow_when_full() }
   words = commands.run(edit next, user, command)
-  if commands.admit(edit next, user, command, Clock.monotonic()) { return :saved(words) }
+  if commands.admit_under_reply_limit(edit next, user, command, Clock.monotonic()) {
+    return :saved(words)
+  }
+
   tx.dry_run()
   :over_reply_limit
 }
