@@ -1,11 +1,11 @@
 // Carries out a signed-in user's requests. Nothing here waits. A command edits a draft of the
 // State, which is discarded if the command is refused.
 import ./audience
+import ./for_proofs/refusals
 import ./graph { Graph }
 import ./names { Name }
 import ./posts { Party, Post, PostId }
 import ./protocol { Command, Draft, Query, Relation }
-import ./refusals
 import ./rejection { Rejection }
 import ./reposts { Place }
 import ./state { State }

@@ -8,12 +8,9 @@ import tasks
 import server/account
 import server/listener
 import server/saved_state
-import ./answers
-import ./histories
-import ./privacy
+import ./for_proofs/all  // None of this runs. Importing it has it proved.
 import ./state { database }
 import ./talk
-import ./threads
 
 data Options is cli.Cli {
   listen: net.Address,  // where clients connect

@@ -314,7 +314,7 @@ pub spec fn Session.is_on_show(self, id: PostId) -> Bool {
   @feed.has_had(id) and not @feed.has_withdrawn(id)
 }
 
-// A session that has caught up has had all of its withdrawals, as histories.stet proves.
+// A session that has caught up has had all of its withdrawals, as for_proofs/pushes.stet proves.
 pub spec fn Session.owes_no_withdrawal(self, state: State) -> Bool {
   @feed.position >= state.events.end or every id: PostId {
     if @is_on_show(id) { state.stored_post(id) is not none }

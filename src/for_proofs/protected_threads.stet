@@ -1,15 +1,13 @@
 // Proves that whatever is said in answer to a protected post stays among its author's approved
-// followers, after any history. Nothing calls these functions: main.stet imports this file so that
-// they're proved.
-import ./commands
-import ./feed { Feed }
-import ./names { Name }
-import ./posts { Party, PostId }
-import ./protocol { Command, Draft }
-import ./scroll { Entry }
-import ./state { State }
-
-pub data Step { user: Name, command: Command }
+// followers, whatever commands come after it.
+import ../commands
+import ../feed { Feed }
+import ../names { Name }
+import ../posts { Party, PostId }
+import ../protocol { Draft }
+import ../scroll { Entry }
+import ../state { State }
+import ./steps { UserCommand }
 
 // The thread is the protected post, and each reply to or quotation of a post in the thread, even if
 // that's deleted later. A feed shows anyone else whom the author hasn't approved only what they
@@ -18,7 +16,7 @@ pub fn protected_thread_stays_protected(
   edit state: State,
   author: Name,
   first: Draft,
-  steps: [Step],
+  steps: [UserCommand],
   edit feed: Feed,
   entry: Entry?,
 ) -> ProofOnly<Bool> fails nothing {
@@ -58,7 +56,7 @@ spec fn is_protected_by(state: State, thread: Set<PostId>, author: Name) -> Bool
   }
 }
 
-fn run_step(edit state: State, edit thread: Set<PostId>, step: Step, author: Name) {
+fn run_step(edit state: State, edit thread: Set<PostId>, step: UserCommand, author: Name) {
   claim if is_protected_by(old state, old thread, author) { is_protected_by(state, thread, author) }
 
   _ = commands.run(edit state, step.user, step.command) catch _ { return }

@@ -1,13 +1,12 @@
-// Proves who is sent a reply, after any history. Nothing calls these functions: main.stet imports
-// this file so that they're proved.
-import ./audience
-import ./commands
-import ./feed { Feed, shows }
-import ./names { Name }
-import ./posts { PostId }
-import ./protocol { Draft }
-import ./state { State }
-import ./threads { Step }
+// Proves who is sent a reply, whatever commands come after it.
+import ../audience
+import ../commands
+import ../feed { Feed, shows }
+import ../names { Name }
+import ../posts { PostId }
+import ../protocol { Draft }
+import ../state { State }
+import ./steps { UserCommand }
 
 // This goes by who wrote the post that REPLY named, even if that's deleted later. That person gets
 // the reply whoever they follow, live or in history, unless a block or a protection rules it out.
@@ -16,7 +15,7 @@ pub fn reply_reaches_the_person_answered_and_no_stranger(
   edit state: State,
   author: Name,
   draft: Draft,
-  steps: [Step],
+  steps: [UserCommand],
   edit feed: Feed,
   is_live: Bool,
 ) -> ProofOnly<Bool> fails nothing {
@@ -59,7 +58,7 @@ spec fn is_between(state: State, id: PostId, author: Name, asker: Name) -> Bool 
     and if state.stored_post(id) is some(post) { post.author == author and post.answers(asker) }
 }
 
-fn run_step(edit state: State, step: Step, id: PostId, author: Name, asker: Name) {
+fn run_step(edit state: State, step: UserCommand, id: PostId, author: Name, asker: Name) {
   claim if is_between(old state, id, author, asker) { is_between(state, id, author, asker) }
 
   _ = commands.run(edit state, step.user, step.command) catch _ {}

@@ -1,14 +1,14 @@
 // Proves that no response gives away a post that's hidden from the asker, or what other people have
 // done among themselves. Each function makes a request twice, on either side of a secret change,
-// and compares the responses. Nothing calls them: main.stet imports this file to have them proved.
-import ./audience
-import ./commands
-import ./names { Name }
-import ./posts { Post, PostId }
-import ./protocol { Command, Query, Relation }
+// and compares the responses.
+import ../audience
+import ../commands
+import ../names { Name }
+import ../posts { Post, PostId }
+import ../protocol { Command, Query, Relation }
+import ../rejection { Rejection }
+import ../state { State }
 import ./refusals
-import ./rejection { Rejection }
-import ./state { State }
 
 type Response = accepted(words: List<Text>) | refused(Rejection)
 

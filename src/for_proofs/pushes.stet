@@ -1,27 +1,21 @@
-// Proves what a session has been sent after any history, however its batches and everyone's
-// commands are interleaved. Nothing calls these functions: main.stet imports this file so that
-// they're proved. That the real connection sends each batch is claimed in talk.stet.
-import ./commands
-import ./feed { is_due }
-import ./names { Name }
-import ./posts { PostId }
-import ./protocol { Command }
-import ./scroll { Entry }
-import ./session { Session, times_shown, times_withdrawn }
-import ./state { State }
-
-pub type Step =
-  | command(user: Name, command: Command)
-  | batch
-  | start_history
-  | past_batch(wanted: Int)
+// Proves what a session has been pushed, however its batches and everyone's commands are
+// interleaved. That the real connection sends each batch is claimed in delivery.stet.
+import ../commands
+import ../feed { is_due }
+import ../names { Name }
+import ../posts { PostId }
+import ../protocol { Command }
+import ../scroll { Entry }
+import ../session { Session, times_shown, times_withdrawn }
+import ../state { State }
+import ./steps { SessionStep }
 
 // A session that has caught up has been sent one withdrawal for each post that it was shown and
 // that has been deleted.
 pub fn no_deleted_post_stays_on_show(
   edit state: State,
   reader: Name,
-  steps: [Step],
+  steps: [SessionStep],
 ) -> ProofOnly<Bool> fails nothing {
   claim result
 
@@ -85,7 +79,7 @@ pub fn due_post_is_shown_once(
   edit state: State,
   edit session: Session,
   position: Int,
-  steps: [Step],
+  steps: [SessionStep],
 ) -> ProofOnly<Bool> fails nothing {
   claim result
 
@@ -130,7 +124,7 @@ pub fn due_post_is_shown_once(
 pub fn history_skips_nothing(
   edit state: State,
   reader: Name,
-  steps: [Step],
+  steps: [SessionStep],
   entry: Entry,
 ) -> ProofOnly<Bool> fails nothing {
   claim result

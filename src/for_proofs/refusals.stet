@@ -1,12 +1,12 @@
 // Every reason to refuse a command, for the claims in commands.stet. The limits are README.md's,
 // and are written out again here so that a slip in one of the code's constants fails the proof.
-import ./audience
-import ./graph { Graph }
-import ./names { Name }
-import ./posts { Party, Post, PostId }
-import ./protocol { Command, DraftKind, Relation }
-import ./rejection { Rejection }
-import ./state { State }
+import ../audience
+import ../graph { Graph }
+import ../names { Name }
+import ../posts { Party, Post, PostId }
+import ../protocol { Command, DraftKind, Relation }
+import ../rejection { Rejection }
+import ../state { State }
 
 // Returns none if the command has to be accepted.
 pub spec fn reason(state: State, user: Name, command: Command) -> Rejection? {
