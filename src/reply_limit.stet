@@ -10,7 +10,7 @@ const interval: Micros = 60_000_000
 // Times are kept as numbers, since a MonotonicTime can't be an index's key.
 type Micros = Int
 
-fn micros_of(time: MonotonicTime) -> Micros { (time - MonotonicTime.distant_past()).micros() }
+pub fn micros_of(time: MonotonicTime) -> Micros { (time - MonotonicTime.distant_past()).micros() }
 
 // The replier, and the person whom they answer.
 type Pair = (Name, Name)
@@ -35,7 +35,7 @@ pub ReplyLimit is store.Tables
 pub fn ReplyLimit.new() -> ReplyLimit { ReplyLimit {} }
 
 // How long it is until the pair has a whole burst again.
-spec fn ReplyLimit.debt(self, pair: Pair, time: MonotonicTime) -> Int {
+pub spec fn ReplyLimit.debt(self, pair: Pair, time: MonotonicTime) -> Int {
   allowance = @in_use.row(pair) else return 0
   max(allowance.restored_at - micros_of(time), 0)
 }
@@ -75,38 +75,4 @@ fn ReplyLimit.forget_restored(edit self, now: Micros) {
   for (pair, allowance) in @in_use.all_by(it => it.restored_at).limit(2).to_list() {
     if allowance.restored_at <= now { @in_use.remove(pair) }
   }
-}
-
-// ## For proofs
-
-pub data Attempt { replier: Name, answered: Name, time: MonotonicTime }
-
-// However they time their replies, and whoever else is replying, a stranger gets no more through to
-// a person than 30, and one for each minute that has passed. Nothing calls this.
-pub fn no_stranger_floods_anyone(
-  edit limit: ReplyLimit,
-  graph: Graph,
-  stranger: Name,
-  person: Name,
-  start: MonotonicTime,
-  attempts: [Attempt],
-) -> ProofOnly<Bool> {
-  claim result
-
-  if graph.is_following(person, stranger) { return proof_only(true) }
-  spec minute = 60_000_000
-  spec var admitted = 0
-  var time = start
-  for attempt in attempts {
-    invariant admitted * minute
-      <= micros_of(time) - micros_of(start) + min(limit.debt((stranger, person), time), 30 * minute)
-
-    time = max(time, attempt.time)
-    is_admitted = limit.admit(graph, attempt.replier, attempt.answered, time)
-    if is_admitted and attempt.replier == stranger and attempt.answered == person {
-      spec admitted += 1
-    }
-  }
-
-  proof_only((admitted - 30) * minute <= micros_of(time) - micros_of(start))
 }

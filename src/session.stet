@@ -6,7 +6,6 @@ import ./feed { Feed, FeedEnd, is_due, Notice, shows, withdraws }
 import ./names { Name }
 import ./posts { PostId }
 import ./protocol { Timing }
-import ./reposts { Place }
 import ./scroll { Entry, Scroll }
 import ./state { State }
 
@@ -30,18 +29,6 @@ pub type Session {
   claim every i, notice in @sent {
     if notice is :withdrawal(id) { times_shown(@sent[..i], id) == 1 }
   }
-
-pub spec fn times_shown(notices: [Notice], id: PostId) -> Int {
-  notices.count(notice => shows(notice, id))
-}
-
-pub spec fn times_withdrawn(notices: [Notice], id: PostId) -> Int {
-  notices.count(notice => withdraws(notice, id))
-}
-
-spec fn entry_count(notices: [Notice]) -> Int {
-  notices.count(notice => notice is not :post(_, _, :quoted_in(_)))
-}
 
 // If there's an `end`, the session is over once the lines have been sent.
 pub data Batch { lines: Text, end: FeedEnd? }
@@ -249,6 +236,26 @@ fn Session.withdraw(edit self, id: PostId) -> List<Notice> {
   notices
 }
 
+fn add_lines(edit lines: Text, notices: [Notice], timing: Timing = :live) {
+  claim lines == old lines + lines_of(notices, timing)
+
+  for notice in notices { lines.add(protocol.notice_line(notice, timing)) }
+}
+
+// ## For claims
+
+pub spec fn times_shown(notices: [Notice], id: PostId) -> Int {
+  notices.count(notice => shows(notice, id))
+}
+
+pub spec fn times_withdrawn(notices: [Notice], id: PostId) -> Int {
+  notices.count(notice => withdraws(notice, id))
+}
+
+spec fn entry_count(notices: [Notice]) -> Int {
+  notices.count(notice => notice is not :post(_, _, :quoted_in(_)))
+}
+
 // The notice is a withdrawal, or else shows a post that's stored and is sendable to the reader.
 spec fn is_sendable_notice(state: State, reader: Name, notice: Notice) -> Bool {
   :post(id, post, _) = notice else return true
@@ -272,7 +279,7 @@ spec fn is_from_history(state: State, reader: Name, notice: Notice) -> Bool {
 }
 
 // The entry belongs in the reader's feed, and this session hasn't had its post.
-spec fn Session.is_missing(self, state: State, entry: Entry) -> Bool {
+pub spec fn Session.is_missing(self, state: State, entry: Entry) -> Bool {
   state.is_in_order()
     and entry.is_kept(state)
     and is_due(state, @feed.reader, entry.event())
@@ -282,26 +289,6 @@ spec fn Session.is_missing(self, state: State, entry: Entry) -> Bool {
 // The same, for an entry in one of the reader's own sources.
 pub spec fn Session.is_owed(self, state: State, entry: Entry) -> Bool {
   @is_missing(state, entry) and entry.is_followed(state, @feed.reader)
-}
-
-// That leaves out nobody's post or repost, since a stranger's reply has the same place among the
-// replies to the reader.
-pub proof fn missing_entry_is_owed(session: Session, state: State, entry: Entry) {
-  spec as_answer = Entry { ..entry, source: :replies_to(session.feed.reader) }
-  claim if entry.source is :posts_by(_) | :reposts_by(_) and session.is_missing(state, entry) {
-    session.is_owed(state, entry)
-      or (session.is_owed(state, as_answer) and as_answer.event() == entry.event())
-  }
-}
-
-// Whatever the blocks and approvals, the reader is owed each of their own posts that's left.
-pub proof fn own_post_is_owed(session: Session, state: State, id: PostId) {
-  spec reader = session.feed.reader
-  spec place = Place { post_number: Int(id), event_number: 0 }
-  claim if state.is_in_order() and state.stored_post(id)?.author == reader {
-    session.feed.has_had(id)
-      or session.is_owed(state, Entry { source: :posts_by(reader), place, id })
-  }
 }
 
 spec fn Session.passes_nothing_owed(self, before: Session, state: State) -> Bool {
@@ -331,10 +318,4 @@ spec fn Session.only_adds_to(self, before: Session, state: State) -> Bool {
 
 spec fn lines_of(notices: [Notice], timing: Timing) -> [u8] {
   notices.flat_map(notice => protocol.notice_line(notice, timing).bytes)
-}
-
-fn add_lines(edit lines: Text, notices: [Notice], timing: Timing = :live) {
-  claim lines == old lines + lines_of(notices, timing)
-
-  for notice in notices { lines.add(protocol.notice_line(notice, timing)) }
 }

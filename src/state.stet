@@ -91,9 +91,6 @@ pub spec fn State.is_in_order(self) -> Bool {
     }
 }
 
-// A State that an earlier version saved has no reposts either, and its ids came from the counter.
-pub proof fn new_state_is_in_order() { claim State.new().is_in_order() }
-
 // Runs `apply` on a draft of the State, and waits until its edits are on disk. If it fails, they're
 // discarded.
 pub fn change<T: Copy + Owned>(apply: saved_state.Edit<State, T, Rejection>) -> T fails Rejection {

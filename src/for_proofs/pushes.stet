@@ -5,7 +5,6 @@ import ../feed { is_due }
 import ../names { Name }
 import ../posts { PostId }
 import ../protocol { Command }
-import ../scroll { Entry }
 import ../session { Session, times_shown, times_withdrawn }
 import ../state { State }
 import ./steps { SessionStep }
@@ -117,76 +116,4 @@ pub fn due_post_is_shown_once(
       state.events.row(position) == event or state.events.end - position > 20_000
     }
   )
-}
-
-// Whatever has gone before, a HISTORY that begins once the session has caught up will reach every
-// entry that's owed. So if its scroll is finished, none is.
-pub fn history_skips_nothing(
-  edit state: State,
-  reader: Name,
-  steps: [SessionStep],
-  entry: Entry,
-) -> ProofOnly<Bool> fails nothing {
-  claim result
-
-  spec was_in_order = state.is_in_order()
-  var session = Session(reader, state)
-  for step in steps {
-    invariant if was_in_order { is_on_its_way(session, state, entry) }
-
-    match step {
-      :command(user, command) => run_before_history(edit state, user, command, session, entry)
-      :batch => _ = session.next_batch(state)
-      :start_history => session.start_history(state)
-      :past_batch(wanted) => if session.next_past(state, wanted).0.end is not none {
-        return proof_only(true)
-      }
-    }
-  }
-
-  if session.feed.position < state.events.end { return proof_only(true) }
-  session.start_history(state)
-  proof_only(
-    if was_in_order and session.is_owed(state, entry) {
-      session.scroll.will_reach(entry) and not session.scroll.is_finished()
-    }
-  )
-}
-
-// If the entry is owed and the next HISTORY would carry on from where the last one stopped, then
-// either that will reach it, or the live feed has yet to reach its event or a gap in the log.
-spec fn is_on_its_way(session: Session, state: State, entry: Entry) -> Bool {
-  state.is_in_order()
-    and session.feed.position <= state.events.end
-    and (if session.scroll.openings is some(seen) { seen <= state.graph.openings })
-    and if session.is_owed(state, entry) and session.scroll.openings == state.graph.openings {
-      session.scroll.will_reach(entry) or any position in session.feed.position..state.events.end {
-        state.events.row(position) is none or state.events.row(position) == entry.event()
-      }
-    }
-}
-
-fn run_before_history(
-  edit state: State,
-  user: Name,
-  command: Command,
-  session: Session,
-  entry: Entry,
-) {
-  claim if is_on_its_way(session, old state, entry) { is_on_its_way(session, state, entry) }
-
-  spec was = state
-  _ = commands.run(edit state, user, command) catch _ { return }
-
-  // A new entry has an event, and an older one becomes due only by an opening.
-  prove if entry.is_kept(state) and not entry.is_kept(was) {
-    state.events.end > was.events.end and state.events.row(was.events.end) == entry.event()
-  }
-
-  prove if entry.is_kept(was)
-      and was.is_in_order()
-      and state.graph.openings == was.graph.openings
-      and session.is_owed(state, entry) {
-    session.is_owed(was, entry)
-  }
 }
