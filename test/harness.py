@@ -30,6 +30,18 @@ class Client:
             got = await self.line()
             assert got == wanted, f"expected {wanted[:60]!r}, but got {got[:60]!r}"
 
+    # Reads a post for each id, by an author whose name begins with `author`. Returns the first line
+    # that's anything else, or None.
+    async def read_posts(self, ids, author, ending="", verb="POST"):
+        for id in ids:
+            line = await self.line()
+            if not (line.startswith(f"{verb} {id} {author}") and line.endswith(ending)):
+                return line
+
+    async def expect_posts(self, ids, author, ending="", verb="POST"):
+        stray = await self.read_posts(ids, author, ending, verb)
+        assert stray is None, stray[:60]
+
     async def confirm(self, *lines):
         self.send(lines)
         await self.expect(["OK"] * len(lines))
@@ -47,6 +59,18 @@ class Client:
     async def run(self, lines):
         for reply in await self.ask(lines):
             assert reply.startswith("OK"), reply
+
+
+# Gives `read` each of ten new sessions of the account, and returns the least time that it took.
+async def time_to_read(name, read):
+    times = []
+    for _ in range(10):
+        reader = await Client.open("LOGIN", name)
+        began = time.monotonic()
+        await read(reader)
+        times.append(time.monotonic() - began)
+        await reader.confirm("QUIT")
+    return min(times)
 
 
 # Returns the longest that a PING waited while each session was asking.

@@ -31,22 +31,15 @@ async def stalled_reader():
     await prompt.confirm(*(f"FOLLOW {name}" for name in names))
     stalled = await Client.open("LOGIN", "reader")
 
-    async def read_posts(client, ids):
-        for id in ids:
-            line = await client.line()
-            if not (line.startswith(f"POST {id} author_") and line.endswith(LARGEST)):
-                return line
-
     ids = range(21, 21 + 60 * 500)
     floods = [author.run([f"POST {LARGEST}"] * 500) for author in authors]
-    stray, *_ = await asyncio.gather(read_posts(prompt, ids), *floods)
-    assert stray is None, stray
+    await asyncio.gather(prompt.expect_posts(ids, "author_", LARGEST), *floods)
 
     # Only its author's attempt succeeds.
     await asyncio.gather(*(author.ask([f"DELETE {ids[0]}"]) for author in authors))
 
     # It gets the first posts with no gaps, and the withdrawal, and is told that it missed the rest.
-    assert await read_posts(stalled, ids) == f"WITHDRAW {ids[0]}"
+    assert await stalled.read_posts(ids, "author_", LARGEST) == f"WITHDRAW {ids[0]}"
     await stalled.expect(["BYE too_slow"])
 
 

@@ -1,9 +1,8 @@
 #!/usr/bin/env python3
 # Reads history from the built server when it has over 100,000 posts.
 import asyncio
-import time
 
-from harness import LARGEST, Client, run_checks
+from harness import LARGEST, Client, run_checks, time_to_read
 
 AUTHORS = [f"author_{n}" for n in range(100)]
 LAST_POST = 100_500
@@ -26,28 +25,21 @@ async def expect_pages(client, newest, oldest):
         assert await history(client, 100) == (list(range(top, top - 100, -1)), "OK 100"), top
 
 
-# Returns the least time that a new session took to read all of Ann's posts.
-async def time_to_read_ann(name):
-    await (await Client.open("SIGNUP", name)).confirm("FOLLOW ann")
-    times = []
-    for _ in range(10):
-        reader = await Client.open("LOGIN", name)
-        began = time.monotonic()
-        await expect_pages(reader, 500, 1)
-        assert await history(reader, 100) == ([], "OK 0")
-        times.append(time.monotonic() - began)
-        await reader.confirm("QUIT")
-    return min(times)
+async def read_all_of_ann(reader):
+    await expect_pages(reader, 500, 1)
+    assert await history(reader, 100) == ([], "OK 0")
 
 
 async def strangers_posts_cost_nothing():
     ann = await Client.open("SIGNUP", "ann")
     await ann.run([f"POST {LARGEST}"] * 500)
-    alone = await time_to_read_ann("bob")
+    for name in ["bob", "cat"]:
+        await (await Client.open("SIGNUP", name)).confirm("FOLLOW ann")
+    alone = await time_to_read("bob", read_all_of_ann)
 
     authors = [await Client.open("SIGNUP", name) for name in AUTHORS]
     await asyncio.gather(*(each.run(["PROTECTED POST hello"] * 1000) for each in authors))
-    crowded = await time_to_read_ann("cat")
+    crowded = await time_to_read("cat", read_all_of_ann)
     print(f"500 posts took {alone * 1000:.1f} ms alone, and {crowded * 1000:.1f} ms in a crowd")
     assert crowded < 3 * alone + 0.02
 

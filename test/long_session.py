@@ -16,7 +16,7 @@ async def full_session():
     # The authors go in rounds, so that the reader is never too far behind.
     for first in range(1, MOST_POSTS, 10_000):
         floods = [author.run(["POST hello"] * 100) for author in authors]
-        await asyncio.gather(read_posts(reader, range(first, first + 10_000)), *floods)
+        await asyncio.gather(reader.expect_posts(range(first, first + 10_000), "author_"), *floods)
 
     await reader.confirm("PING")
     phone = await Client.open("LOGIN", "reader")
@@ -29,12 +29,6 @@ async def full_session():
 
     # The limit is on the session, and not on the account.
     await phone.expect([f"POST {MOST_POSTS + 1} author_0 :one more"])
-
-
-async def read_posts(client, ids):
-    for id in ids:
-        line = await client.line()
-        assert line.startswith(f"POST {id} author_"), line
 
 
 run_checks([full_session])

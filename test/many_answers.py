@@ -2,32 +2,17 @@
 # Runs the built server with 50,000 answers to one post. Its author follows those who answer only
 # while they go past the limit on strangers.
 import asyncio
-import time
 
-from harness import LARGEST, Client, run_checks
+from harness import LARGEST, Client, run_checks, time_to_read
 
 STRANGERS = [f"stranger_{n}" for n in range(100)]
 ANSWERS = range(2, 50_002)
+ENDING = f" reply_to=1 :{LARGEST}"
 
 
-# Returns the least time that a new session took to read a history that has just this line.
-async def time_to_read(name, line):
-    times = []
-    for _ in range(10):
-        reader = await Client.open("LOGIN", name)
-        began = time.monotonic()
-        reader.send(["HISTORY 100"])
-        await reader.expect([line, "OK 1"])
-        times.append(time.monotonic() - began)
-        await reader.confirm("QUIT")
-    return min(times)
-
-
-async def expect_answers(client, verb, ids):
-    for id in ids:
-        line = await client.line()
-        assert line.startswith(f"{verb} {id} stranger_"), line[:60]
-        assert line.endswith(f" reply_to=1 :{LARGEST}"), line[:60]
+async def read_just_the_question(reader):
+    reader.send(["HISTORY 100"])
+    await reader.expect(["PAST 1 ann :question", "OK 1"])
 
 
 async def they_come_live_and_cost_a_follower_nothing():
@@ -36,11 +21,12 @@ async def they_come_live_and_cost_a_follower_nothing():
     await fan.confirm("FOLLOW ann")
     ann.send(["POST question"])
     await ann.expect(["OK 1", "POST 1 ann :question"])
-    alone = await time_to_read("fan", "PAST 1 ann :question")
+    alone = await time_to_read("fan", read_just_the_question)
 
     strangers = [await Client.open("SIGNUP", name) for name in STRANGERS]
     floods = [each.ask([f"REPLY 1 {LARGEST}"] * 40) for each in strangers]
-    _, *outcomes = await asyncio.gather(expect_answers(ann, "POST", ANSWERS[:3_000]), *floods)
+    reading = ann.expect_posts(ANSWERS[:3_000], "stranger_", ENDING)
+    _, *outcomes = await asyncio.gather(reading, *floods)
     for replies in outcomes:
         assert replies[30:] == ["ERR too_fast"] * 10, replies
 
@@ -48,12 +34,13 @@ async def they_come_live_and_cost_a_follower_nothing():
     await ann.confirm(*(f"FOLLOW {name}" for name in STRANGERS))
     for at in range(3_000, len(ANSWERS), 9_400):
         floods = [each.run([f"REPLY 1 {LARGEST}"] * 94) for each in strangers]
-        await asyncio.gather(expect_answers(ann, "POST", ANSWERS[at : at + 9_400]), *floods)
+        reading = ann.expect_posts(ANSWERS[at : at + 9_400], "stranger_", ENDING)
+        await asyncio.gather(reading, *floods)
     await ann.confirm(*(f"UNFOLLOW {name}" for name in STRANGERS))
 
     fan.send(["PING"])
     await fan.expect(["POST 1 ann :question", "OK"])
-    crowded = await time_to_read("fan", "PAST 1 ann :question")
+    crowded = await time_to_read("fan", read_just_the_question)
     print(f"a follower's history took {alone * 1000:.1f} ms, and then {crowded * 1000:.1f} ms")
     assert crowded < 3 * alone + 0.02
 
@@ -62,17 +49,16 @@ async def they_are_all_in_history():
     ann = await Client.open("LOGIN", "ann")
     for at in range(0, len(ANSWERS), 100):
         ann.send(["HISTORY 100"])
-        await expect_answers(ann, "PAST", ANSWERS[::-1][at : at + 100])
+        await ann.expect_posts(ANSWERS[::-1][at : at + 100], "stranger_", ENDING, verb="PAST")
         await ann.expect(["OK 100"])
 
-    ann.send(["HISTORY 100"])
-    await ann.expect(["PAST 1 ann :question", "OK 1"])
+    await read_just_the_question(ann)
 
 
 async def blocks_keep_them_all_out():
     ann = await Client.open("LOGIN", "ann")
     await ann.confirm(*(f"BLOCK {name}" for name in STRANGERS))
-    took = await time_to_read("ann", "PAST 1 ann :question")
+    took = await time_to_read("ann", read_just_the_question)
     print(f"getting past them took {took * 1000:.1f} ms")
 
 
