@@ -6,14 +6,14 @@ import pathlib
 import sys
 
 sys.path.insert(0, str(pathlib.Path(__file__).resolve().parent.parent / "test"))
-from harness import Client, others_are_served_during, run_checks
+from crowd import others_are_served_during
+from harness import Client, run_checks
 
 AUTHORS = [f"a{n:04}" for n in range(10_000)]
 
 
-async def sign_up_the_readers():
-    for name in ["hub", "other"]:
-        await Client.open("SIGNUP", name)
+async def sign_up_the_hub():
+    await Client.open("SIGNUP", "hub")
 
 
 async def follow(names):
@@ -26,11 +26,11 @@ async def follow(names):
 
 
 async def empty_history():
-    await others_are_served_during("HISTORY 1", lambda _: ["OK 0"])
+    await others_are_served_during("hub", "HISTORY 1", lambda _: ["OK 0"])
 
 
 async def longest_listing():
-    await others_are_served_during("FOLLOWING", lambda _: [f"OK {' '.join(AUTHORS)}"])
+    await others_are_served_during("hub", "FOLLOWING", lambda _: [f"OK {' '.join(AUTHORS)}"])
 
 
 async def everyone_posts_and_reposts():
@@ -46,12 +46,12 @@ async def everyone_posts_and_reposts():
 
 async def full_history():
     await others_are_served_during(
-        "HISTORY 1", lambda attempt: [f"PAST {10_003 - attempt} a0000 :newest", "OK 1"]
+        "hub", "HISTORY 1", lambda attempt: [f"PAST {10_003 - attempt} a0000 :newest", "OK 1"]
     )
 
 
 # Each run is a restart, which resets the limits on sign-ups and on an account's pace.
-run_checks([sign_up_the_readers])
+run_checks([sign_up_the_hub])
 for at in range(0, len(AUTHORS), 1_000):
 
     async def follow_a_thousand():

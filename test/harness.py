@@ -73,33 +73,6 @@ async def time_to_read(name, read):
     return min(times)
 
 
-# Returns the longest that a PING waited while each session was asking.
-async def longest_ping(other, sessions, request, answer):
-    for session in sessions:
-        session.send([request])
-    answers = asyncio.gather(*(session.expect(answer) for session in sessions))
-    longest = 0
-    while not answers.done():
-        began = time.monotonic()
-        await other.confirm("PING")
-        longest = max(longest, time.monotonic() - began)
-    await answers
-    return longest
-
-
-# Has 300 sessions of the account hub ask at once, while the account other sends PINGs. It takes the
-# best of three tries, since other scripts share the machine, and `answer` gives each try's lines.
-async def others_are_served_during(request, answer):
-    other = await Client.open("LOGIN", "other")
-    sessions = [await Client.open("LOGIN", "hub") for _ in range(300)]
-    waits = []
-    for attempt in range(3):
-        await other.confirm("UNFOLLOW hub", "FOLLOW hub")  # History starts again after a follow.
-        waits.append(await longest_ping(other, sessions, request, answer(attempt)))
-    print(f"during {request}, a PING waited up to", *(f"{wait * 1000:.0f} ms" for wait in waits))
-    assert min(waits) < 0.1
-
-
 # Starts the built server with these environment variables, and runs each check against it in turn.
 def run_checks(checks, data="data", **settings):
     global server
