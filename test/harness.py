@@ -1,8 +1,10 @@
 # What the scripts in this folder share. The test runner sets PROGRAM and PORT.
 import asyncio
 import os
+import pathlib
 import resource
 import subprocess
+import tarfile
 import time
 
 PORT = int(os.environ["PORT"])
@@ -71,6 +73,12 @@ async def time_to_read(name, read):
         times.append(time.monotonic() - began)
         await reader.confirm("QUIT")
     return min(times)
+
+
+# Unpacks the data folder that an earlier version saved, from the archive with this script's name.
+def unpack_data_for(script):
+    with tarfile.open(pathlib.Path(script).with_suffix(".tar.gz")) as archive:
+        archive.extractall()
 
 
 # Starts the built server with these environment variables, and runs each check against it in turn.

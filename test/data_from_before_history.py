@@ -4,10 +4,7 @@
 # In that data cat follows ann and bob, and ann has approved only bob. ann made post 1 and the
 # protected post 2, and dan made post 3. bob answered 1 and 3, reposted 3 and quoted 1. ann's post 7
 # is deleted.
-import pathlib
-import tarfile
-
-from harness import Client, run_checks
+from harness import Client, run_checks, unpack_data_for
 
 
 async def old_posts_are_in_history_with_no_reposts():
@@ -37,9 +34,7 @@ async def a_new_repost_is_newer_than_them():
     await cat.expect(["PAST 3 dan reposted_by=bob :three", "OK 1"])
 
 
-with tarfile.open(pathlib.Path(__file__).with_name("before_history.tar.gz")) as archive:
-    archive.extractall()
-
+unpack_data_for(__file__)
 run_checks(
     [
         old_posts_are_in_history_with_no_reposts,

@@ -5,10 +5,7 @@
 # In that data ann, bob, cat and dan follow each other, and ann has approved bob and dan. Post 1 is
 # ann's, and protected. Posts 2 to 5 each answer the one before, and are by bob, ann, bob and bob.
 # margaret_w has her name as her password.
-import pathlib
-import tarfile
-
-from harness import Client, run_checks
+from harness import Client, run_checks, unpack_data_for
 
 
 async def old_password_still_works():
@@ -27,7 +24,5 @@ async def old_posts_keep_their_restrictions():
     assert await cat.ask(["REPOST 6"]) == ["ERR no_such_post"]
 
 
-with tarfile.open(pathlib.Path(__file__).with_name("old_data.tar.gz")) as archive:
-    archive.extractall()
-
+unpack_data_for(__file__)
 run_checks([old_password_still_works, old_posts_keep_their_restrictions])
