@@ -16,32 +16,49 @@ None.
 10. I may reply to a person who doesn't follow me 30 times in a burst, and then once a minute.
 
 ## Other rules that a user would notice
-- A reply to a request comes after the pushes for all that happened before the request was read, and before the push that it causes. So PING tells a client that it's up to date.
-- All sessions get events in the same order. But a session that's behind when the server ends it skips the remaining posts, and gets its withdrawals in the order that it was shown the posts. At a shutdown, it has about 3 seconds to read them, and what was already on its way.
-- At a shutdown, a client that's keeping up still has the commands that it had sent carried out. One that has over 16 KB on its way, or more than that to catch up on, gets `BYE shutdown` in place of their replies, and they aren't carried out. So does any client whose next request is a HISTORY or a listing, or whose HISTORY is under way. A command that then waits about 2 seconds for the disk is given up, with `ERR unconfirmed` if it may have been saved.
-- A post's audience is judged as it's about to be sent to each session. A reader who has fallen behind gets it by the follows, approvals and blocks of that moment, and doesn't get it at all if it has been deleted.
+### Order and shutdown
+- A response comes after the pushes for all that happened before the request was read, and before the push that it causes. So PING tells a client that it's up to date.
+- All sessions get events in the same order. But a session that's behind when the server ends it gets what's already on its way, skips the remaining posts, and gets its withdrawals in the order that it was shown the posts.
+- At a shutdown, a client that's keeping up still has the commands that it had sent carried out. One that has over 16 KB on its way, or more than that to catch up on, gets `BYE shutdown` in place of their responses, and they aren't carried out. So does any client whose next request is a HISTORY or a listing, or whose HISTORY is under way. A command that then waits about 2 seconds for the disk is given up, with `ERR unconfirmed` if it may have been saved.
+
+### Follows, blocks and protection
+- A reader who has fallen behind gets a post by the follows, approvals and blocks of the moment that it's sent.
 - Blocking, unfollowing or ending an approval doesn't withdraw what a reader was already shown. A later deletion still does.
-- Protection belongs to a post, and not to an account. Anyone who isn't blocked may follow, and an author approves followers one by one.
-- A protected reply gets `OK` whether or not its author has approved the person it answers, and its author isn't told if it doesn't reach them.
+- Protection belongs to a post, and not to an account. Anyone who isn't blocked may follow. Everyone counts as following themselves.
 - An approval opens the author's older protected posts too. The follower can be sent one through a repost or a quotation, or ask for it with HISTORY or `REPOST id`.
-- History has the replies to your posts that an earlier version saved, even those that it didn't send you.
-- Only a block stops all of someone's replies to you. They count toward a session's 100,000 posts, like any others.
-- A pair's burst of replies comes back at one a minute, so it's whole after half an hour. A reply that's over the limit gets `ERR too_fast` even on a full disk, since only a write can show that the disk is full.
+- `protected` on a line marks the author's own choice. A reply or a quotation without it may still be restricted by a post further up.
+- Repeating a follow, an approval or a block, or undoing a follow, a block or a repost that isn't there, gets `OK`. UNREPOST does even if there's no such post.
+
+### Replies, reposts and quotations
+- Ids count up across the whole site.
+- You can reply to, repost or quote any post whose restrictions you meet, even if this session wasn't shown it.
+- The person that a reply answers is whoever wrote the post that REPLY named, even once that's deleted.
+- A protected reply gets `OK` whether or not its author has approved the person it answers, and its author isn't told if it doesn't reach them.
 - A reposted or quoted reply goes to the followers of whoever passed it on, whether or not they follow its two parties. Its restrictions still hold.
-- A post that you may not read, or someone else's post that you try to delete, gets `ERR no_such_post`, as a missing one does. Following someone across a block gets `ERR blocked`.
-- Ids count up across the whole site, so a gap shows that somebody posted, but not who or what.
-- You can reply to, repost or quote any post that you may read, even if this session wasn't shown it.
 - Your own post comes by any route, such as a friend's repost, even when someone else's restrictions on it rule you out. Someone else's quotation of it then doesn't.
-- Repeating a repost reaches just the sessions that haven't had the post. If the repost had given way to 10,000 later ones, it makes a new entry in history.
+- Deleting a post leaves its replies and quotations, which keep its restrictions.
+- A quotation brings only the post that it quotes, and not the rest of a chain. That post then counts as shown.
+- Repeating a repost reaches just the sessions that haven't had the post, and keeps its first place in history. If the repost had given way to 10,000 later ones, it makes a new entry.
 - UNREPOST changes only history. A session that's behind still gets the repost live.
+
+### History
+- A post with several entries comes once, by the newest that's due.
+- HISTORY looks only at your own entries, those of the people you follow and the replies to you, so other posts don't slow it. It starts again from the newest after any new follow, approval or lifted block on the site.
+- History has the replies to your posts that an earlier version saved, even those that it didn't send you.
 - One HISTORY only goes back in time. What a follow, an approval or a lifted block opens while it's being answered may wait for the next one, even if k is below n.
 - Pushes may come among the lines of a HISTORY, but never between a quoted post and its quotation.
 - An account's sessions take turns at HISTORY and the listings, so those are slower when many ask at once. A session's pushes wait while it waits for a turn.
-- A full session that has no entry due gets HISTORY's usual reply.
-- Deleting a post leaves its replies and quotations, which keep its restrictions.
-- A quotation brings only the post that it quotes, and not the rest of a chain. That post then counts as seen: it isn't sent again in the session, and it's withdrawn if it's deleted.
-- `protected` on a line marks the author's own choice. A reply or a quotation without it may still be restricted by a post further up.
-- A saved post keeps the restrictions that it was saved with. Earlier versions gave a reply only those of its two parties, so such a reply may be public though a post further up is protected. New answers to it are then public too.
-- Repeating a follow, an approval or a block, or undoing a follow or a block that isn't there, gets `OK`.
-- Deleting, undoing a repost, blocking, unfollowing and ending an approval may use the store's reserve, while it lasts, when the disk or the memory is otherwise full. With a memory limit under 112 MB, nobody can sign in once it's full.
-- A password is compared with the name in Unicode's NFC form, as it's hashed. So the Kelvin sign counts as a K.
+- `BYE session_full` may come in place of HISTORY's response. A full session that has no entry due gets the usual response.
+
+### Limits
+- The limit on replies is counted for each replier and person answered, across sessions and posts, protected replies included. A burst is whole again after half an hour. Deleting a reply gives nothing back, and a restart resets the count.
+- A reply to yourself or to a follower isn't counted, and nor is one that's refused. One that's over the limit gets any other reason for refusal first, but gets `ERR too_fast` even on a full disk, since only a write can show that the disk is full.
+- Someone who already has 10,000 blocks can't stop a new stranger's replies.
+- Reposts of deleted posts count toward an account's 10,000.
+- Toward a reply's or a quotation's 100 authors, one whose restrictions come from both a protected and a public post counts twice. A thread's length doesn't count.
+- Deleting, undoing a repost, blocking, unfollowing and ending an approval may use the store's reserve, while it lasts, when the disk or the memory is otherwise full.
+
+### Signing in
+- A password's strength is checked only at sign-up. It's compared with the name ignoring the case of A to Z, and in Unicode's NFC form, as it's hashed. So the Kelvin sign counts as a K.
+- After 5 wrong passwords, LOGIN gets `ERR try_later`, apart from one try every 1.5 seconds. After about 30, it's one every 30 seconds. But just after a sign-in from the same address, repeating one wrong password doesn't hold off the right one.
+- A first line that looks like an HTTP request is closed with no response, to keep browsers out. So a password can't be `HTTP/1.1` or the like, as in `SIGNUP h HTTP/1.1`.

@@ -1,6 +1,6 @@
 #!/usr/bin/env python3
 # Times another user's PINGs while 300 sessions of an account with 10,000 follows all ask at once.
-# Signing those up takes a minute, so the gate doesn't run this. README.md says how to.
+# Signing those up takes a minute, so the gate doesn't run this. AGENTS.md says how to.
 import asyncio
 import pathlib
 import sys

@@ -1,4 +1,4 @@
-// One server's day, through most of the protocol. Each part goes on from the one before.
+// Two walks through the protocol, as a client would see it.
 import server/scenarios { send_sigterm, start, write_bytes }
 import ../main {
   confirm, expect_history, password, publish, receive, reconnect, send, send_many, sign_up,
@@ -7,6 +7,20 @@ import ../main {
 
 with scenarios
 
+test "the example in README.md runs as shown" {
+  with_server(() => {
+    expect send("ann", "SIGNUP ann correct horse") == "OK"
+    expect send("bob", "SIGNUP bob battery staple") == "OK"
+    expect send("ann", "POST hello") == "OK 1\nPOST 1 ann :hello"
+    expect send("bob", "FOLLOW ann") == "OK"
+    expect send("ann", "POST oops") == "OK 2\nPOST 2 ann :oops"
+    expect send("ann", "DELETE 2") == "OK\nWITHDRAW 2"
+    expect receive("bob") == "POST 2 ann :oops\nWITHDRAW 2"
+    expect send("bob", "HISTORY 10") == "PAST 1 ann :hello\nOK 1"
+  })
+}
+
+// Each part goes on from the one before.
 test "a tour of the protocol, on one server" {
   with_server(() => {
     sign_up(["ann", "cat"])
