@@ -1,4 +1,4 @@
-// Runs generated histories through the parser, the commands and the sessions, and compares every
+// Runs generated requests through the parser, the commands and the sessions, and compares every
 // line with a plain model. The model is written from the rules in words, and calls none of that
 // code. It keeps deleted posts, and follows links back through them each time that it needs an
 // answer.
@@ -269,13 +269,13 @@ fn Trial.run_step(edit self, user: User, action: Action) {
   }
 }
 
-test "generated histories agree with the model" (steps: List<Step>) {
+test "generated runs of commands agree with the model" (steps: List<Step>) {
   var trial = Trial()
   for step in steps { trial.run_step(step.user, step.action) }
 }
 
 // Generated lists are short, and would seldom build a chain of posts among friends.
-test "long histories among friends agree with the model" (seed: u64) {
+test "long runs among friends agree with the model" (seed: u64) {
   var trial = Trial(), rng = random.new(seed)
   for _ in 0..400 {
     user = User.all[rng.below(4)]
